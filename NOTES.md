@@ -1,0 +1,18 @@
+# Notes
+
+## Open questions
+- **Is the clock simulated too?** The spec only says that the devices are. Here the clock is saved
+  with the home and only `run` moves it, so no time passes while the engine is dead.
+- **Which routines does a failure undo?** Here, the one that holds the device when it fails, and any
+  whose step on it comes due while it's down. One that has finished with the device goes on.
+- **May a routine wait between its steps?** Here it may, for as long as its next device is taken.
+  So a heater that one step turns on can stay on for longer than the steps add up to.
+
+## Rules that must always hold
+1. No two routines hold one device at the same moment.
+2. All the devices agree on which routine comes first, and that is the reported order.
+3. With no failures, my devices end up as if the routines had run one at a time in that order.
+4. Undoing a routine never overwrites a later routine's setting.
+5. An undone routine leaves nothing behind on a working device.
+6. A kill or a power cut loses nothing that a command has confirmed, and the plan goes on from
+   there, with no step skipped or done twice.
