@@ -1,0 +1,94 @@
+// One simulated light or plug, with its schedule and the stored versions of its setting.
+
+// A routine's hold on a device, from `start` up to but not including `end`, in seconds. The device
+// takes the setting when the slot starts, and keeps it after the slot ends.
+pub data Slot { routine: Size, setting: Text, start: Size, end: Size } where start < end
+
+// The first `started` slots are the stored versions, and the rest are the queue. An undone routine
+// has no slots, so its settings can never be restored.
+pub type Device {
+  pub readonly name: Text,
+  pub readonly initial: Text,
+  pub readonly setting: Text,
+  pub readonly is_down: Bool = false,
+  pub readonly slots: List<Slot> = [],
+  pub readonly started: Size = 0,
+} where started <= slots.size
+  // No two routines hold the device at the same moment.
+  claim take_turns(@slots)
+  // A working device shows its latest version.
+  claim @is_down or @setting == last_setting(@initial, @slots[..@started])
+
+spec fn take_turns(slots: [Slot]) -> Bool {
+  every later in 0..slots.size {
+    every earlier in 0..later { slots[earlier].end <= slots[later].start }
+  }
+}
+
+fn last_setting(initial: Str, versions: [Slot]) -> Text {
+  if versions.last() is some(version) { version.setting } else { initial }
+}
+
+pub fn Device.new(name: Str, setting: Str) -> Device { Device { name, initial: setting, setting } }
+
+pub fn Device.versions(self) -> [Slot] { @slots[..@started] }
+
+pub fn Device.queue(self) -> [Slot] { @slots[@started..] }
+
+// Returns the routine that is in the middle of a step on this device.
+pub fn Device.holder(self, now: Size) -> Size? {
+  latest = try @versions().last()
+  if now < latest.end { latest.routine } else { none }
+}
+
+// Puts the slot in a gap of the queue, or returns false if there's no such gap.
+pub fn Device.reserve(edit self, slot: Slot) -> Bool {
+  claim @setting == old @setting and @versions() == (old self).versions()
+  claim if result { is_permutation(@slots, old @slots + [slot]) } else { @slots == old @slots }
+
+  at = @slots.partition_point(other => other.end <= slot.start)
+  if at < @started or (at < @slots.size and @slots[at].start < slot.end) { return false }
+  @slots.insert(at, slot)
+  true
+}
+
+// Starts the first slot in the queue, which makes it the latest version.
+pub fn Device.start_next(edit self) {
+  require not @is_down and @started < @slots.size
+  claim @setting == (old self).queue()[0].setting
+  claim @slots == old @slots and @started == old @started + 1
+
+  @setting = @slots[@started].setting
+  @started += 1
+}
+
+// Drops the routine's versions and queued slots, and goes back to the latest version that's left.
+pub fn Device.undo(edit self, routine: Size) {
+  // The routine's slots all go, and nobody else's do.
+  claim @slots == (old @slots).filter(slot => slot.routine != routine)
+  claim @versions() == (old self).versions().filter(slot => slot.routine != routine)
+
+  // A later routine's setting is never overwritten.
+  claim if (old self).versions().last() is some(latest) and latest.routine != routine {
+    @setting == old @setting
+  }
+
+  claim @is_down == old @is_down and @initial == old @initial
+  claim if @is_down { @setting == old @setting }
+
+  @started = @versions().count(slot => slot.routine != routine)
+  @slots.retain(slot => slot.routine != routine)
+  if not @is_down { @setting = last_setting(@initial, @slots[..@started]) }
+}
+
+// A device that is down is stuck at its setting.
+pub fn Device.break_down(edit self) { @is_down = true }
+
+// Brings the device back, and makes up for any undo that it missed.
+pub fn Device.repair(edit self) {
+  claim not @is_down and @slots == old @slots and @started == old @started
+  claim @setting == if @started == 0 { @initial } else { @slots[@started - 1].setting }
+
+  @setting = last_setting(@initial, @versions())
+  @is_down = false
+}
