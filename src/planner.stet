@@ -1,0 +1,81 @@
+// Fits a new routine into the gaps in the devices' queues.
+//
+// Each booked routine is either ahead of the new one on every device that they share, or behind it
+// on all of them. At first none is ahead. If a step can't end before some slot starts, that slot's
+// routine has to go ahead, and so does every routine that's ahead of that one anywhere. That may
+// delay steps that were already placed, so the planner goes round again until nothing changes. As
+// a routine only goes ahead when it must, every step gets the earliest time that it could have.
+import ./device { Device }
+import ./routine { Request, Routine, TimedStep }
+
+pub data PastEndOfClock {}
+
+// The routines that go ahead of the new one. They own the first `slot_counts` slots of each device.
+type Ahead { devices: [Device], booked: [Routine], slot_counts: List<Int>, is_ahead: List<Bool> }
+
+fn Ahead.new(devices: [Device], booked: [Routine]) -> Ahead {
+  Ahead {
+    devices,
+    booked,
+    slot_counts: List.filled(devices.size, 0),
+    is_ahead: List.filled(booked.size, false),
+  }
+}
+
+// Returns when the routines that are ahead have finished with the device.
+fn Ahead.free_from(self, device: Size) -> Size {
+  count = @slot_counts[device]
+  if count == 0 { 0 } else { @devices[device].slots[count - 1].end }
+}
+
+// Lets through each routine that the step can't get in front of. Returns whether there were any.
+fn Ahead.give_way(edit self, step: TimedStep) -> Bool {
+  count_before = @slot_counts[step.device]
+  var cutoffs: List<(Size, Size)> = [(step.device, step.end)]
+  while cutoffs.pop() is some((device, cutoff)) {
+    while @devices[device].slots.get(@slot_counts[device]) is some(slot) and slot.start < cutoff {
+      @slot_counts[device] += 1
+      if @is_ahead[slot.routine] { continue }
+      @is_ahead[slot.routine] = true
+      for theirs in @booked[slot.routine].steps { cutoffs.push((theirs.device, theirs.end)) }
+    }
+  }
+
+  @slot_counts[step.device] > count_before
+}
+
+// Gives each step the earliest time at which all the devices still agree on one order. The slots of
+// the `booked` routines don't move.
+pub fn fit(request: Request, devices: [Device], booked: [Routine]) -> Routine {
+  // Every step is kept as it was asked for, in order, and none starts early.
+  claim if succeeds {
+    keeps_steps(request, result.steps) and result.steps.size == request.steps.size
+  }
+
+  var ahead = Ahead(devices, booked), steps = List<TimedStep>()
+  while request.steps.get(steps.size) is some(step) {
+    invariant keeps_steps(request, steps)
+
+    ready = if steps.last() is some(previous) { previous.end } else { request.not_before }
+    start = max(ready, ahead.free_from(step.device))
+    end = Size.of(start + step.duration) else fail PastEndOfClock {}
+    timed = TimedStep { device: step.device, setting: step.setting, start, end }
+    if not ahead.give_way(timed) {
+      steps.push(timed)
+    } else if steps.find_where(placed => placed.start < ahead.free_from(placed.device))
+        is some(delayed) {
+      steps.truncate(delayed)
+    }
+  }
+
+  Routine { name: request.name, steps }
+}
+
+spec fn keeps_steps(request: Request, steps: [TimedStep]) -> Bool {
+  steps.size <= request.steps.size and every i, timed in steps {
+    timed.device == request.steps[i].device
+      and timed.setting == request.steps[i].setting
+      and timed.end - timed.start == request.steps[i].duration
+      and timed.start >= if i == 0 { request.not_before } else { steps[i - 1].end }
+  }
+}

@@ -1,0 +1,64 @@
+import ./device { Slot }
+import ./routine { Seconds, Step }
+
+const lamp = 0
+const plug = 1
+const tv = 2
+
+type Schedule { devices: List<Device>, booked: List<Routine> = [] }
+
+fn Schedule.new() -> Schedule {
+  Schedule { devices: ["lamp", "plug", "tv"].map(name => Device(name, "off")) }
+}
+
+// Books a routine whose steps are each a device and a duration, and returns when they start.
+fn Schedule.book(edit self, not_before: Size, wanted: [(Size, Seconds)]) -> List<Int> {
+  steps = wanted.map(((device, duration)) => Step { device, setting: "on", duration })
+  fitted = fit(Request { name: "test", not_before, steps }, @devices, @booked)
+  for step in fitted.steps {
+    slot = Slot { routine: @booked.size, setting: "on", start: step.start, end: step.end }
+    expect @devices[step.device].reserve(slot)
+  }
+
+  @booked.push(fitted)
+  fitted.steps.map(step => Int(step.start))
+}
+
+test "a routine follows another from device to device without waiting for it to finish" {
+  var schedule = Schedule()
+  expect schedule.book(0, [(lamp, 10), (plug, 10), (tv, 10)]) == [0, 10, 20]
+  expect schedule.book(0, [(lamp, 5), (plug, 5)]) == [10, 20]
+}
+
+test "a routine takes a gap in front of another only if it fits" {
+  var schedule = Schedule()
+  expect schedule.book(0, [(plug, 10), (lamp, 10)]) == [0, 10]
+  expect schedule.book(0, [(lamp, 11)]) == [20]
+  expect schedule.book(0, [(lamp, 10)]) == [0]
+}
+
+test "a gap is passed over if another device would put the two routines the other way round" {
+  var schedule = Schedule()
+  expect schedule.book(0, [(plug, 10), (lamp, 10)]) == [0, 10]
+  expect schedule.book(0, [(lamp, 1), (plug, 1)]) == [20, 21]
+}
+
+test "nothing gets between one routine's two steps on a device" {
+  var schedule = Schedule()
+  expect schedule.book(0, [(lamp, 1), (plug, 10), (lamp, 1)]) == [0, 1, 11]
+  expect schedule.book(0, [(lamp, 1)]) == [12]
+}
+
+test "a gap is passed over if it would close a circle of three routines" {
+  var schedule = Schedule()
+  expect schedule.book(0, [(plug, 1), (tv, 100), (lamp, 1)]) == [0, 1, 101]
+  schedule.devices.push(Device("fan", "off"))
+  expect schedule.book(0, [(plug, 1), (3, 1)]) == [1, 2]
+  expect schedule.book(2, [(3, 1), (lamp, 1)]) == [3, 102]
+}
+
+test "a routine can't run past the end of the clock" {
+  var schedule = Schedule()
+  expect schedule.book(0, [(lamp, 1 << 56)]) == [0]
+  expect schedule.book(0, [(lamp, 1)]) fails PastEndOfClock {}
+}
