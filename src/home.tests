@@ -1,4 +1,4 @@
-import ./fixtures { lamp, plug, settings, small_home, submit }
+import ./fixtures { lamp, plug, settings, small_home, submit, tv }
 
 test "a step that can start now does, and the rest wait for the clock" {
   var home = small_home()
@@ -23,4 +23,47 @@ test "two routines overlap, and the later one's settings last" {
     (25, :finished(1)),
   ]
   expect settings(home) == ["bed", "bed", "off", "off"]
+}
+
+fn happenings(edit home: Home, change: Change) -> List<Happening> {
+  home.apply(change).map(event => event.what)
+}
+
+test "an undo restores one device, leaves one to a later routine, and waits for the broken one" {
+  var home = small_home()
+  _ = submit(edit home, "movie", [(lamp, 1), (plug, 1), (tv, 100)])
+  _ = submit(edit home, "bed", [(lamp, 1)])
+  _ = home.apply(:advance(50))
+  expect happenings(edit home, :set_health(tv, :down, 50))
+    == [:failed(tv), :undone(0, tv), :kept(lamp, 1), :restored(plug, "off"), :restore_put_off(tv)]
+  expect settings(home) == ["bed", "off", "movie", "off"]
+  expect home.progress == [:undone(50, tv), :done] and home.next_due() is none
+  expect happenings(edit home, :set_health(tv, :up, 50)) == [:repaired(tv), :restored(tv, "off")]
+}
+
+test "a step that comes due on a broken device undoes its routine" {
+  var home = small_home()
+  _ = submit(edit home, "movie", [(lamp, 10), (tv, 10), (plug, 10)])
+  _ = home.apply(:set_health(tv, :down, each(5, 10)))
+  expect happenings(edit home, :advance(99))
+    == [:failed(tv), :undone(0, tv), :restored(lamp, "off")]
+  expect home.progress == [:undone(10, tv)]
+}
+
+test "a failure just outside a step doesn't undo the routine" {
+  var home = small_home()
+  _ = submit(edit home, "movie", [(lamp, 10), (tv, 10), (plug, 10)])
+  _ = home.apply(:set_health(tv, :down, 0))
+  _ = home.apply(:set_health(tv, :up, 10))
+  _ = home.apply(:set_health(tv, :down, 20))
+  _ = home.apply(:advance(99))
+  expect home.progress == [:done]
+}
+
+test "an undone routine's slots are free for a new one" {
+  var home = small_home()
+  _ = submit(edit home, "movie", [(tv, 10), (lamp, 100)])
+  _ = home.apply(:set_health(tv, :down, 0))
+  _ = submit(edit home, "bed", [(lamp, 50)])
+  expect home.routines[1].start() == 0
 }
