@@ -1,0 +1,66 @@
+// Reads the routines that a user writes:
+//
+//     # A line like this one is a comment.
+//     routine movie at 20:00
+//       set lamp dim for 1m
+//       set tv on for 2h
+import ./refusal { Refusal }
+import ./routine { Request, Seconds, Step }
+import ./times
+
+// Names and settings are single words that are safe to print.
+pub fn is_word(text: Str) -> Bool {
+  not text.is_empty() and text.char_list().all(c => not c.is_space() and not c.is_unsafe_to_print())
+}
+
+// A routine whose steps are still being read.
+type Draft { line_number: Int, name: Text, not_before: Size, steps: List<Step> = [] }
+
+pub fn parse(text: Str, now: Size, find_device: fn(Str) -> Size?) -> List<Request> {
+  var drafts = List<Draft>()
+  for index, line in text.trim_prefix("\u{feff}").lines() {
+    read_line(edit drafts, index + 1, line, now, find_device) catch refusal {
+      fail Refusal("line {index + 1}: {refusal.message}")
+    }
+  }
+
+  if drafts.is_empty() { fail Refusal("there are no routines in the file") }
+
+  var requests = List<Request>()
+  for Draft { line_number, name, not_before, steps } in take drafts {
+    if steps.is_empty() { fail Refusal("line {line_number}: {name} has no steps") }
+    requests.push(Request { name, not_before, steps })
+  }
+
+  requests
+}
+
+fn read_line(
+  edit drafts: List<Draft>,
+  line_number: Int,
+  line: Str,
+  now: Size,
+  find_device: fn(Str) -> Size?,
+) {
+  if line.is_blank() or line.trim_start().starts_with("#") { return }
+
+  words = line.words().list()
+  if not words.all(is_word) { fail Refusal("it has a character that can't be printed") }
+  match words {
+    ["routine", name] => drafts.push(Draft { line_number, name, not_before: now })
+    ["routine", name, "at", ..] => {
+      drafts.push(Draft { line_number, name, not_before: times.parse(words[3..].join(" "), now) })
+    }
+    ["set", name, setting, "for", length] => {
+      edit draft = drafts.last() else fail Refusal("a step has to follow a 'routine' line")
+      device = find_device(name) else fail Refusal("there's no device called {name}")
+      draft.steps.push(Step { device, setting, duration: parse_duration(length) })
+    }
+    else => fail Refusal("expected 'routine NAME [at TIME]' or 'set DEVICE SETTING for LENGTH'")
+  }
+}
+
+fn parse_duration(text: Str) -> Seconds {
+  if times.parse_length(text) is some(seconds) and seconds > 0 { return seconds }
+  fail Refusal("'{text}' isn't a length in whole seconds, such as 1s, 10m or 1h30m")
+}

@@ -1,0 +1,54 @@
+fn read_at_noon(text: Str) -> List<Request> {
+  parse(text, 43_200, name => match name {
+    "lamp" => 0
+    "tv" => 1
+    else => none
+  })
+}
+
+fn problem(text: Str) -> Text {
+  _ = read_at_noon(text) catch refusal { return refusal.message }
+  "no problem"
+}
+
+const evening = "# Evening\nroutine movie at day 1 20:00\n  set lamp #ff8800 for 1m\n\tset tv on for 2h\r\n\nroutine café\nset lamp on for 1s"
+
+test "routines are read with their times and steps" {
+  expect read_at_noon(each("", "\u{feff}") + evening) == [
+    Request {
+      name: "movie",
+      not_before: 72_000,
+      steps: [
+        Step { device: 0, setting: "#ff8800", duration: 60 },
+        Step { device: 1, setting: "on", duration: 7200 },
+      ],
+    },
+    Request {
+      name: "café",
+      not_before: 43_200,
+      steps: [Step { device: 0, setting: "on", duration: 1 }],
+    },
+  ]
+}
+
+test "a mistake is reported with its line" {
+  expect problem("# nothing") == "there are no routines in the file"
+  expect problem("\nroutine a\nroutine b\nset tv on for 1s") == "line 2: a has no steps"
+  expect problem("set tv on for 1s") == "line 1: a step has to follow a 'routine' line"
+  expect problem("routine a\nset oven on for 1s") == "line 2: there's no device called oven"
+  expect problem("routine \u{1b}[2J") == "line 1: it has a character that can't be printed"
+  expect problem("routine a at dusk").starts_with("line 1: 'dusk' isn't a time")
+  expect problem("routine a\nset tv on").starts_with("line 2: expected 'routine NAME")
+}
+
+test "a step takes a whole number of seconds, and at least one" {
+  length = each("0s", "-1s", "1500ms", "5", "99999999999999999999h")
+  expect problem("routine a\nset tv on for {length}")
+    .starts_with("line 2: '{length}' isn't a length")
+}
+
+test "a mistyped file is read or refused, and never crashes" (position: u16, byte: u8) {
+  var typed = copy evening.bytes
+  typed[Int(position) % typed.size] = byte
+  _ = problem(typed.utf8_lossy())
+}

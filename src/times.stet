@@ -1,0 +1,53 @@
+// Reads and writes times on the simulated clock, which counts seconds from midnight on day 1.
+import time
+import ./refusal { Refusal }
+
+const seconds_per_day = 24 * 60 * 60
+
+pub fn format(at: Size) -> Text {
+  (hours, minutes, seconds) = (at / 3600 % 24, at / 60 % 60, at % 60)
+  "day {at / seconds_per_day + 1} {hours.zero_pad(2)}:{minutes.zero_pad(2)}:{seconds.zero_pad(2)}"
+}
+
+// Reads a whole number of seconds, written as in 90s or 1h30m.
+pub fn parse_length(text: Str) -> Size? {
+  length = try time.parse_duration(text)
+  if length.round_down(1s) != length { return none }
+  Size.of(length.seconds())
+}
+
+// Reads "+10m", "day 2 07:00" or "22:30", which means the next time that the clock shows it.
+pub fn parse(text: Str, now: Size) -> Size {
+  claim if succeeds { result >= now }
+
+  seconds = parse_any(text, now)
+    else fail Refusal("'{text}' isn't a time such as 22:30, +10m or day 2 07:00")
+  if seconds < now { fail Refusal("{text} has passed: it's {format(now)}") }
+  Size.of(seconds) else fail Refusal("{text} is past the end of the clock")
+}
+
+fn parse_any(text: Str, now: Size) -> i128? {
+  match text.words().list() {
+    ["day", day, clock] =>
+      (i128(try day.parse_digits(10)) - 1) * seconds_per_day + try time_of_day(clock)
+    [word] if word.strip_prefix("+") is some(length) => i128(now) + try parse_length(length)
+    [clock] => i128(now) + ((try time_of_day(clock)) - now).floor_mod(seconds_per_day)
+    else => none
+  }
+}
+
+fn time_of_day(text: Str) -> Int? {
+  (hours, minutes, seconds) = match text.split(':').list() {
+    [h, m] => (h, m, "00")
+    [h, m, s] => (h, m, s)
+    else => return none
+  }
+
+  if minutes.size != 2 or seconds.size != 2 { return none }
+  (try below(hours, 24)) * 3600 + (try below(minutes, 60)) * 60 + try below(seconds, 60)
+}
+
+fn below(digits: Str, limit: Int) -> Int? {
+  number = try digits.parse_digits(10)
+  if number < limit { number } else { none }
+}
