@@ -1,0 +1,54 @@
+// An append-only log in a home's folder. The file `journal` has the bytes, and the file `commit`
+// says how many of them count and what their checksum is. `commit` is replaced atomically, after
+// the new bytes are on disk. So whatever a crash leaves past that mark can be dropped, and anything
+// wrong before it is damage, which is never mistaken for an unfinished write.
+import bytes { Bytes }
+import crc
+import io
+
+pub data Mark { size: Size, checksum: u64 }
+
+Mark is Bytes { is_saved = true }
+
+pub const beginning = Mark { size: 0, checksum: 0 }
+
+pub data Damaged {}
+
+// Returns the bytes that were committed after `since`, and the mark where they end. It needs no
+// lock, since committed bytes never change. A folder with no log reads as an empty one.
+pub fn read_since(folder: Path, since: Mark) -> (List<u8>, Mark) {
+  mark = read_mark(folder)
+  if mark == since { return ([], mark) }
+  if mark.size <= since.size { fail Damaged {} }
+
+  file = io.open("{folder}/journal") catch io.Error { reason: :missing, .. } { fail Damaged {} }
+  added = file.read_exact(since.size, mark.size - since.size) else fail Damaged {}
+  if crc.crc64(since.checksum, added) != mark.checksum { fail Damaged {} }
+  (added, mark)
+}
+
+fn read_mark(folder: Path) -> Mark {
+  // `commit` is made before `journal`, so looking in this order can't race with the first append.
+  has_journal = io.exists("{folder}/journal")
+  saved = io.read("{folder}/commit") catch io.Error { reason: :missing, .. } {
+    if has_journal { fail Damaged {} }
+    return beginning
+  }
+
+  bytes.try_decode<Mark>(saved) else fail Damaged {}
+}
+
+// Commits the bytes, all or none. The caller has to have held the folder's lock since it read
+// `end`.
+pub fn append(folder: Path, end: Mark, added: [u8]) -> Mark {
+  if end == beginning { io.save("{folder}/commit", bytes.encode(beginning)) }
+
+  file = io.open_to_write("{folder}/journal", create: end == beginning)
+  if file.size() > end.size { file.resize(end.size) }
+  file.write_at(end.size, added)
+  file.sync()
+
+  mark = Mark { size: end.size + added.size, checksum: crc.crc64(end.checksum, added) }
+  io.save("{folder}/commit", bytes.encode(mark))
+  mark
+}

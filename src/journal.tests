@@ -1,0 +1,55 @@
+import system { FakeDisk }
+
+with Fs, Disk, FileInfo, FileControl = FakeDisk.new()
+
+// Commits "one" and "two", and returns the mark after each.
+fn write_two() -> (Mark, Mark) {
+  io.make_folders("home")
+  first = append("home", beginning, "one")
+  (first, append("home", first, "two"))
+}
+
+test "a reader gets what was committed since its mark" {
+  expect read_since("home", beginning).1 == beginning
+  (first, second) = write_two()
+  expect read_since("home", beginning).0 == "onetwo".bytes
+  expect read_since("home", first).0 == "two".bytes
+  expect read_since("home", first).1 == second
+  expect read_since("home", second).0.is_empty()
+}
+
+test "an unfinished write is ignored, and then written over" {
+  (_, second) = write_two()
+  io.open_to_write("home/journal").add("a long torn record")
+  expect read_since("home", beginning).0 == "onetwo".bytes
+  _ = append("home", second, "three")
+  expect io.read_text("home/journal") == "onetwothree"
+}
+
+test "a flipped bit or a lost end in either file is noticed" {
+  _ = write_two()
+  path: Path = "home/{each("journal", "commit")}"
+  good = io.read(path)
+  for at in 0..good.size {
+    io.save(path, good[..at])
+    expect read_since("home", beginning) fails Damaged {}
+    for bit in 0..8 {
+      var bad = copy good
+      bad[at] ^= u8(1 << bit)
+      io.save(path, bad)
+      expect read_since("home", beginning) fails Damaged {}
+    }
+  }
+}
+
+test "a missing file is noticed" {
+  _ = write_two()
+  io.remove("home/{each("journal", "commit")}")
+  expect read_since("home", beginning) fails Damaged {}
+}
+
+test "a log that was swapped for another since the last read is noticed" {
+  (_, second) = write_two()
+  _ = append("home", beginning, each("short", "a longer history"))
+  expect read_since("home", second) fails Damaged {}
+}
