@@ -1,5 +1,6 @@
 // The engine's whole state, and the changes that can be made to it. The same changes always give
 // the same home, so replaying them brings back the plan, the versions and the clock.
+import bytes { Bytes }
 import sorted { SortedMap }
 import ./device { Device, Slot }
 import ./routine { Routine }
@@ -11,6 +12,8 @@ pub type Change =
   | book(Routine)
   | set_health(device: Size, health: Health, at: Size)
   | advance(to: Size)
+
+pub Change is Bytes { is_saved = true }
 
 // Something that happened in the home.
 pub data Event { at: Size, what: Happening }
