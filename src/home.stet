@@ -12,6 +12,7 @@ pub type Change =
   | book(Routine)
   | set_health(device: Size, health: Health, at: Size)
   | advance(to: Size)
+  | run_plan(limit: Size)  // Like advance, but the clock stops early if the plan runs out.
 
 pub Change is Bytes { is_saved = true }
 
@@ -66,7 +67,7 @@ pub fn Home.apply(edit self, change: Change) -> List<Event> {
     :add_device(name, setting) => events.push(@event(:added(@add_device(name, setting))))
     :book(routine) => events.push(@event(:booked(@book(routine))))
     :set_health(device, health, at) => @schedule_health(device, health, at)
-    :advance(to) => until = to
+    :advance(to) | :run_plan(to) => until = to
   }
 
   if until < @now { panic("the clock only moves forward") }
@@ -76,7 +77,7 @@ pub fn Home.apply(edit self, change: Change) -> List<Event> {
     for what in @carry_out(entry.value) { events.push(@event(what)) }
   }
 
-  @now = until
+  if change is :advance(_) or @next_due() is not none { @now = until }
   events
 }
 

@@ -2,6 +2,9 @@
 import time
 import ./refusal { Refusal }
 
+// The largest Size, which is over two billion years.
+pub const end_of_clock = 1 << 56
+
 const seconds_per_day = 24 * 60 * 60
 
 pub fn format(at: Size) -> Text {

@@ -1,0 +1,43 @@
+// Checks what a user asks for, and turns it into changes.
+import ./planner
+import ./refusal { Refusal }
+import ./routine_file { is_word }
+import ./store { Transaction }
+import ./times
+
+// Adds a device that's described as NAME=SETTING.
+pub fn add_device(edit transaction: Transaction, description: Str) {
+  (name, rest) = description.cut('=')
+  setting = rest else fail Refusal("'{description}' needs a setting, as in lamp=off")
+  if not is_word(name) or not is_word(setting) {
+    fail Refusal("in '{description}', the name and the setting each have to be one word")
+  }
+
+  if transaction.home.find_device(name) is not none {
+    fail Refusal("there's already a device called {name}")
+  }
+
+  transaction.apply(:add_device(name, setting))
+}
+
+// Books each routine in the text, in the order that they're written.
+pub fn submit(edit transaction: Transaction, text: Str) {
+  requests =
+    routine_file.parse(text, transaction.home.now, name => transaction.home.find_device(name))
+  for request in requests {
+    routine = planner.fit(request, transaction.home.devices, transaction.home.routines) catch _ {
+      fail Refusal("{request.name} would run past the end of the clock")
+    }
+
+    transaction.apply(:book(routine))
+  }
+}
+
+// Moves the clock to `until`, or else to the end of the plan.
+pub fn run(edit transaction: Transaction, until: Text?) {
+  if until is some(time) {
+    transaction.apply(:advance(times.parse(time, transaction.home.now)))
+  } else {
+    transaction.apply(:run_plan(times.end_of_clock))
+  }
+}
