@@ -1,4 +1,5 @@
 // Checks what a user asks for, and turns it into changes.
+import ./home { Health, Home }
 import ./planner
 import ./refusal { Refusal }
 import ./routine_file { is_word }
@@ -31,6 +32,17 @@ pub fn submit(edit transaction: Transaction, text: Str) {
 
     transaction.apply(:book(routine))
   }
+}
+
+pub fn device_named(home: Home, name: Str) -> Size {
+  home.find_device(name) else fail Refusal("there's no device called {name}")
+}
+
+// Fails or repairs a device, at once unless a time is given.
+pub fn set_health(edit transaction: Transaction, name: Str, health: Health, at: Text?) {
+  now = transaction.home.now
+  time = if at is some(text) { times.parse(text, now) } else { now }
+  transaction.apply(:set_health(device_named(transaction.home, name), health, time))
 }
 
 // Moves the clock to `until`, or else to the end of the plan.

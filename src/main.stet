@@ -2,7 +2,7 @@ import cli
 import io
 import system
 import ./commands
-import ./home { Event, Home }
+import ./home { Event, Health, Home }
 import ./journal { Damaged }
 import ./refusal { Refusal }
 import ./report
@@ -18,6 +18,8 @@ type Command =
   | add(devices: NewDevices)  // add devices, each as NAME=SETTING, and make the home if it's new
   | submit(file: cli.FileOrDash)  // fit the routines in a file into the plan
   | run(Run)  // carry out the plan, from wherever it had got to
+  | break_down(device: Text, When)  // make a device fail
+  | repair(device: Text, When)  // make a device work again
   | status  // show the clock and each device's setting
 
 type NewDevices = List<Text> where it.size > 0
@@ -26,7 +28,13 @@ data Run {
   until: Text?,  // stop at 22:30, +10m or 'day 2 07:00', and not when the plan runs out
 }
 
+data When {
+  at: Text?,  // do it when the clock gets to this time, and not at once
+}
+
 Options is cli.Cli { home as "HOME", command as "COMMAND" }
+Command is cli.Cli { break_down as "fail" }
+When is cli.Cli { at as "--at TIME" }
 Run is cli.Cli { until as "--until TIME" }
 
 // A home begins with its first device, so a folder without one isn't a home.
@@ -66,6 +74,13 @@ fn add_devices(folder: Path, devices: [Text]) {
   })
 }
 
+fn set_health(folder: Path, device: Str, health: Health, when: When) {
+  change(
+    folder,
+    (edit transaction) => commands.set_health(edit transaction, device, health, when.at),
+  )
+}
+
 fn carry_out(folder: Path, command: Command) {
   match command {
     :add(devices) => add_devices(folder, devices)
@@ -75,6 +90,8 @@ fn carry_out(folder: Path, command: Command) {
       change(folder, (edit transaction) => commands.submit(edit transaction, text))
     }
     :run(run) => change(folder, (edit transaction) => commands.run(edit transaction, run.until))
+    :break_down(device, when) => set_health(folder, device, :down, when)
+    :repair(device, when) => set_health(folder, device, :up, when)
     :status => show(folder, report.status)
   }
 }

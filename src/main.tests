@@ -81,3 +81,20 @@ test "each kind of failure has its exit code" with scenarios {
     expect scenarios.read_file("home/journal") == "scribbled over"
   })
 }
+
+test "a failure undoes the laundry, but not the movie's use of its plug" with scenarios {
+  with_evening(() => {
+    expect lines_of("fail hall --at 20:47").is_empty()
+    expect lines_of("run --until 20:48")[4..] == [
+      "day 1 20:47:00  hall fails",
+      "day 1 20:47:00  laundry#1 is undone, as hall is down",
+      "day 1 20:47:00    plug is left as movie#3 set it",
+      "day 1 20:47:00    hall will be restored once it's repaired",
+    ]
+    expect lines_of("status")[2] == "hall  bright   down"
+    expect lines_of("fail hall").is_empty()
+    expect lines_of("repair hall")
+      == ["day 1 20:48:00  hall is repaired", "day 1 20:48:00    hall is restored to off"]
+    expect_refusal("home fail oven", "there's no device called oven")
+  })
+}
