@@ -59,6 +59,20 @@ pub fn Home.find_device(self, name: Str) -> Size? { @device_numbers.get(name) }
 // Returns when something is next due, or none if the plan has run out.
 pub fn Home.next_due(self) -> Size? { (try @agenda.first()).key.0 }
 
+// Returns the failures and repairs that are still to come.
+pub fn Home.planned_health(self) -> List<Event> {
+  var planned = List<Event>()
+  for entry in @agenda.iter() {
+    :health(device, health) = entry.value else continue
+    planned.push(Event {
+      at: entry.key.0,
+      what: if health is :down { :failed(device) } else { :repaired(device) },
+    })
+  }
+
+  planned
+}
+
 // Makes the change, and then does all that is due. It panics on a change that doesn't suit this
 // home, so check what a user asks for first.
 pub fn Home.apply(edit self, change: Change) -> List<Event> {

@@ -21,6 +21,10 @@ type Command =
   | break_down(device: Text, When)  // make a device fail
   | repair(device: Text, When)  // make a device work again
   | status  // show the clock and each device's setting
+  | plan  // show each device's queue
+  | order  // show the order that all the devices agree on
+  | versions(device: Text)  // show the stored versions of a device's setting
+  | history  // show all that has happened
 
 type NewDevices = List<Text> where it.size > 0
 
@@ -51,14 +55,21 @@ fn open(folder: Path, on_event: fn(Event)) -> Store {
   store
 }
 
-fn show(folder: Path, view: fn(Home) -> Text) {
-  io.write_stdout(view(open(folder, _ => {}).home))
+// This is kept apart from other file errors, since it comes after a change has been saved.
+type OutputLost { cause: io.Error }
+
+fn print(text: Str) {
+  io.write_stdout(text) catch cause { fail OutputLost { cause } }
+}
+
+fn show(folder: Path, view: fn(Home) -> Text fails Refusal) {
+  print(view(open(folder, _ => {}).home))
 }
 
 // Commits the work, and only then prints what happened.
 fn commit(edit store: Store, folder: Path, work: fn(edit Transaction) fails Refusal) {
   events = store.transact(folder, work)
-  io.write_stdout(report.events(store.home, events))
+  print(report.events(store.home, events))
 }
 
 fn change(folder: Path, work: fn(edit Transaction) fails Refusal) {
@@ -93,6 +104,15 @@ fn carry_out(folder: Path, command: Command) {
     :break_down(device, when) => set_health(folder, device, :down, when)
     :repair(device, when) => set_health(folder, device, :up, when)
     :status => show(folder, report.status)
+    :plan => show(folder, report.plan)
+    :order => show(folder, report.order)
+    :versions(device) =>
+      show(folder, home => report.versions(home, commands.device_named(home, device)))
+    :history => {
+      var events = List<Event>()
+      store = open(folder, event => events.push(event))
+      print(report.events(store.home, events))
+    }
   }
 }
 
@@ -102,6 +122,9 @@ fn main() -> u8 {
     return match failure {
       Refusal(refusal) => io.report(1, "routines: {system.unquoted_line(refusal.message)}")
       io.Error(error) => io.report(3, "routines: {error}")
+      OutputLost(lost) if lost.cause.reason is :closed => 141
+      OutputLost(lost) =>
+        io.report(5, "routines: any change was saved, but the output was lost: {lost.cause}")
       Damaged(_) =>
         io.report(4, "routines: the home's files are damaged, and were left as they are")
     }

@@ -1,5 +1,5 @@
 // These tests run the real command on a simulated machine.
-import server/scenarios { CommandResult, run_command }
+import server/scenarios { CommandResult, run_command, start_command }
 
 const evening: Str = embed "../examples/evening.routines"
 
@@ -96,5 +96,60 @@ test "a failure undoes the laundry, but not the movie's use of its plug" with sc
     expect lines_of("repair hall")
       == ["day 1 20:48:00  hall is repaired", "day 1 20:48:00    hall is restored to off"]
     expect_refusal("home fail oven", "there's no device called oven")
+  })
+}
+
+test "the plan shows the movie fitted in ahead of bedtime" with scenarios {
+  with_evening(() => {
+    _ = lines_of("run --until 20:50")
+    _ = lines_of("fail tv --at 7:00")
+    expect lines_of("plan") == [
+      "lamp",
+      "  day 1 22:10:01 to day 1 22:10:02  bedtime#2  off",
+      "hall",
+      "  day 1 20:50:00 to day 1 20:50:01  laundry#1  off",
+      "  day 1 22:00:00 to day 1 22:10:00  bedtime#2  night-light",
+      "plug",
+      "  day 1 22:10:02 to day 1 22:10:03  bedtime#2  off",
+      "tv",
+      "  day 1 20:50:00 to day 1 21:50:00  movie#3    on",
+      "  day 1 22:10:00 to day 1 22:10:01  bedtime#2  off",
+      "day 2 07:00:00  tv fails",
+    ]
+    expect lines_of("order") == [
+      "1  laundry#1  running  day 1 20:00:00 to day 1 20:50:01",
+      "2  movie#3    running  day 1 20:15:00 to day 1 21:50:00",
+      "3  bedtime#2  waiting  day 1 22:00:00 to day 1 22:10:03",
+    ]
+  })
+}
+
+test "an undone routine leaves the order and the versions, but stays in the history"
+    with scenarios {
+  with_evening(() => {
+    _ = lines_of("fail tv --at 21:00")
+    _ = lines_of("repair tv --at 21:30")
+    earlier = lines_of("history")
+    printed = lines_of("run")
+    expect lines_of("history") == earlier + printed
+    expect lines_of("order") == [
+      "1  laundry#1  done    day 1 20:00:00 to day 1 20:50:01",
+      "2  bedtime#2  done    day 1 22:00:00 to day 1 22:10:03",
+      "-  movie#3    undone  day 1 21:00:00, as tv was down",
+    ]
+    expect lines_of("versions plug") == [
+      "plug, at first off",
+      "  day 1 20:00:00 to day 1 20:45:00  laundry#1  washer",
+      "  day 1 22:10:02 to day 1 22:10:03  bedtime#2  off",
+    ]
+  })
+}
+
+test "a reader that goes away ends the command with 141, and its change is kept" with scenarios {
+  with_evening(() => {
+    process = start_command("home run")
+    process.close_output()
+    expect process.wait_for_exit(1m) == 141
+    expect lines_of("plan").is_empty()
   })
 }

@@ -1,6 +1,8 @@
 // Everything that the command prints about a home.
 import unicode
+import ./device { Slot }
 import ./home { Event, Happening, Home }
+import ./order { serial_order }
 import ./times
 
 // Users count routines from 1.
@@ -45,4 +47,55 @@ pub fn status(home: Home) -> Text {
   }
 
   "{times.format(home.now)}\n{unicode.format_table(rows, [])}"
+}
+
+fn slot_table(home: Home, slots: [Slot]) -> Text {
+  var rows = List<List<Text>>()
+  for slot in slots {
+    rows.push(["  {span(slot.start, slot.end)}", label(home, slot.routine), slot.setting])
+  }
+
+  unicode.format_table(rows, [])
+}
+
+// Each device's slots that haven't ended, and then any failures and repairs that are to come.
+pub fn plan(home: Home) -> Text {
+  var text = ""
+  for device in home.devices {
+    slots = device.slots.filter(slot => slot.end > home.now)
+    if not slots.is_empty() { text.add("{device.name}\n{slot_table(home, slots)}") }
+  }
+
+  text + events(home, home.planned_health())
+}
+
+// The settings that a device has had, oldest first, apart from those that were undone.
+pub fn versions(home: Home, number: Size) -> Text {
+  device = home.devices[number]
+  "{device.name}, at first {device.initial}\n{slot_table(home, device.versions())}"
+}
+
+// The routines in their serial order, and then those that were undone.
+pub fn order(home: Home) -> Text {
+  serial = serial_order(home) else panic("a home is only saved if its devices agree")
+  var rows = List<List<Text>>()
+  for index, routine in serial { rows.push(order_row(home, "{index + 1}", routine)) }
+  for routine, progress in home.progress {
+    if progress is :undone(_, _) { rows.push(order_row(home, "-", routine)) }
+  }
+
+  unicode.format_table(rows, [:right])
+}
+
+fn order_row(home: Home, place: Str, number: Size) -> List<Text> {
+  routine = home.routines[number]
+  booked = span(routine.start(), routine.end())
+  (state, detail) = match home.progress[number] {
+    :running(0) => ("waiting", booked)
+    :running(_) => ("running", booked)
+    :done => ("done", booked)
+    :undone(at, cause) => ("undone", "{times.format(at)}, as {home.devices[cause].name} was down")
+  }
+
+  [place, label(home, number), state, detail]
 }
