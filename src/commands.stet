@@ -45,11 +45,19 @@ pub fn set_health(edit transaction: Transaction, name: Str, health: Health, at: 
   transaction.apply(:set_health(device_named(transaction.home, name), health, time))
 }
 
-// Moves the clock to `until`, or else to the end of the plan.
-pub fn run(edit transaction: Transaction, until: Text?) {
-  if until is some(time) {
-    transaction.apply(:advance(times.parse(time, transaction.home.now)))
-  } else {
-    transaction.apply(:run_plan(times.end_of_clock))
-  }
+// Reads the time at which a run has to stop. Without one, it stops when the plan runs out.
+pub fn stop_time(home: Home, until: Text?) -> Size? { times.parse(try until, home.now) }
+
+// Moves the clock toward a run's stop, by at most `max_seconds`.
+pub fn run(edit transaction: Transaction, stop: Size?, max_seconds: Size = times.end_of_clock) {
+  now = transaction.home.now
+  transaction.apply(match stop {
+    some(time) if time < now => :advance(now)  // Another run has taken the clock past it.
+    some(time) => :advance(min(now + max_seconds, time))
+    none => :run_plan(min(now + max_seconds, times.end_of_clock))
+  })
+}
+
+pub fn has_reached(home: Home, stop: Size?) -> Bool {
+  if stop is some(time) { home.now >= time } else { home.next_due() is none }
 }

@@ -44,7 +44,9 @@ pub fn append(folder: Path, end: Mark, added: [u8]) -> Mark {
   if end == beginning { io.save("{folder}/commit", bytes.encode(beginning)) }
 
   file = io.open_to_write("{folder}/journal", create: end == beginning)
-  if file.size() > end.size { file.resize(end.size) }
+  size = file.size()
+  if size < end.size { fail Damaged {} }
+  if size > end.size { file.resize(end.size) }
   file.write_at(end.size, added)
   file.sync()
 

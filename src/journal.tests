@@ -53,3 +53,9 @@ test "a log that was swapped for another since the last read is noticed" {
   _ = append("home", beginning, each("short", "a longer history"))
   expect read_since("home", second) fails Damaged {}
 }
+
+test "nothing is added to a log that was cut short since the last read" {
+  (_, second) = write_two()
+  io.save("home/journal", "one")
+  expect append("home", second, "three") fails Damaged {}
+}

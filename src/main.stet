@@ -1,11 +1,13 @@
 import cli
 import io
 import system
+import tasks
 import ./commands
 import ./home { Event, Health, Home }
 import ./journal { Damaged }
 import ./refusal { Refusal }
 import ./report
+import ./routine { Seconds }
 import ./store { Store, Transaction }
 
 // Runs overlapping household routines on simulated devices.
@@ -29,7 +31,8 @@ type Command =
 type NewDevices = List<Text> where it.size > 0
 
 data Run {
-  until: Text?,  // stop at 22:30, +10m or 'day 2 07:00', and not when the plan runs out
+  until: Text?,     // stop at 22:30, +10m or 'day 2 07:00', and not when the plan runs out
+  speed: Seconds?,  // play N simulated seconds each second, and not all at once
 }
 
 data When {
@@ -39,7 +42,7 @@ data When {
 Options is cli.Cli { home as "HOME", command as "COMMAND" }
 Command is cli.Cli { break_down as "fail" }
 When is cli.Cli { at as "--at TIME" }
-Run is cli.Cli { until as "--until TIME" }
+Run is cli.Cli { until as "--until TIME", speed as "--speed N" }
 
 // A home begins with its first device, so a folder without one isn't a home.
 fn require_home(home: Home) {
@@ -92,6 +95,16 @@ fn set_health(folder: Path, device: Str, health: Health, when: When) {
   )
 }
 
+// Each second is a transaction of its own, so other commands can get in between them, and a kill
+// loses none that was printed.
+fn play(folder: Path, until: Text?, speed: Seconds) {
+  var store = open(folder, _ => {})
+  stop = commands.stop_time(store.home, until)
+  while not commands.has_reached(store.home, stop) and tasks.sleep(1s) is :woke {
+    commit(edit store, folder, (edit transaction) => commands.run(edit transaction, stop, speed))
+  }
+}
+
 fn carry_out(folder: Path, command: Command) {
   match command {
     :add(devices) => add_devices(folder, devices)
@@ -100,7 +113,10 @@ fn carry_out(folder: Path, command: Command) {
         else fail Refusal("the file isn't UTF-8")
       change(folder, (edit transaction) => commands.submit(edit transaction, text))
     }
-    :run(run) => change(folder, (edit transaction) => commands.run(edit transaction, run.until))
+    :run(run) if run.speed is some(speed) => play(folder, run.until, speed)
+    :run(run) => change(folder, (edit transaction) => {
+      commands.run(edit transaction, commands.stop_time(transaction.home, run.until))
+    })
     :break_down(device, when) => set_health(folder, device, :down, when)
     :repair(device, when) => set_health(folder, device, :up, when)
     :status => show(folder, report.status)

@@ -1,5 +1,5 @@
 // These tests run the real command on a simulated machine.
-import server/scenarios { CommandResult, run_command, start_command }
+import server/scenarios { CommandResult, run_command, start_command, wait }
 
 const evening: Str = embed "../examples/evening.routines"
 
@@ -151,5 +151,47 @@ test "a reader that goes away ends the command with 141, and its change is kept"
     process.close_output()
     expect process.wait_for_exit(1m) == 141
     expect lines_of("plan").is_empty()
+  })
+}
+
+test "a run that is killed goes on from where it was, and ends as an unbroken one does"
+    with scenarios {
+  with_evening(() => {
+    _ = run_command("twin add lamp=bright hall=off plug=off tv=off")
+    _ = run_command("twin submit evening")
+    unbroken = run_command("twin run").stdout
+
+    process = start_command("home run --speed 3600")
+    wait(each(20500ms, 21500ms, 22500ms))
+    process.signal(:kill)
+    rest = run_command("home run --speed 600").stdout
+    expect process.stdout() != "" and rest != ""
+    expect process.stdout() + rest == unbroken
+    expect run_command("home status") == run_command("twin status")
+  })
+}
+
+test "routines and failures can arrive while the plan is playing" with scenarios {
+  with_evening(() => {
+    process = start_command("home run --speed 60 --until 0:10:30")
+    wait(2500ms)
+    _ = run_command("home submit -", input: "routine snack\nset hall on for 1m\nset tv on for 1m")
+    _ = lines_of("fail tv")
+    expect process.wait_for_exit(1m) == 0
+    expect process.stdout().lines() == [
+      "day 1 00:03:00  snack#4 is undone, as tv is down",
+      "day 1 00:03:00    hall is restored to off",
+    ]
+    expect lines_of("status")[0] == "day 1 00:10:30"
+  })
+}
+
+test "a slow run stops when another run overtakes it" with scenarios {
+  with_evening(() => {
+    process = start_command("home run --speed 1 {each("", "--until 20:00")}")
+    wait(1500ms)
+    _ = lines_of("run")
+    expect process.wait_for_exit(2s) == 0
+    expect lines_of("status")[0] == "day 1 22:10:03"
   })
 }
