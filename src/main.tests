@@ -1,5 +1,7 @@
 // These tests run the real command on a simulated machine.
-import server/scenarios { CommandResult, run_command, start_command, wait }
+import server/scenarios {
+  CommandResult, check_all_or_nothing, check_concurrent, run_command, start_command, wait,
+}
 
 const evening: Str = embed "../examples/evening.routines"
 
@@ -193,5 +195,64 @@ test "a slow run stops when another run overtakes it" with scenarios {
     _ = lines_of("run")
     expect process.wait_for_exit(2s) == 0
     expect lines_of("status")[0] == "day 1 22:10:03"
+  })
+}
+
+table Writer | arguments: Str {
+  add        | "home add fan=off kettle=off"
+  submit     | "home submit evening"
+  run        | "home run --until 22:05"
+  break_down | "home fail hall"
+  repair     | "home repair hall --at 23:00"
+}
+
+const reads: List<Text> = ["home status", "home plan", "home history"]
+
+test "whatever fails, a command is done wholly or not at all" with scenarios {
+  set_time_limit(120s)
+  with_evening(() => {
+    _ = lines_of("run --until 20:47")
+    check_all_or_nothing(each(Writer.all).arguments, reads: reads)
+  })
+}
+
+test "whatever fails, a new home is made wholly or not at all" with scenarios {
+  scenarios.run(
+    main,
+    autostart: false,
+    () => check_all_or_nothing(Writer.add.arguments, reads: reads),
+  )
+}
+
+test "whatever fails while the plan plays, the next run finishes it" with scenarios {
+  set_time_limit(120s)
+  with_evening(() => {
+    _ = run_command("twin add lamp=bright hall=off plug=off tv=off")
+    _ = run_command("twin submit evening")
+    for home in ["home", "twin"] { _ = run_command("{home} fail tv --at 21:00") }
+    _ = run_command("twin run")
+    _ = lines_of("run --until 19:50")
+
+    printed = simulate(() => run_command("home run --speed 3600")).stdout
+    expect run_command("home history").stdout.contains(printed)
+    _ = lines_of("run")
+    expect run_command("home history") == run_command("twin history")
+    expect run_command("home status") == run_command("twin status")
+  })
+}
+
+test "two commands at once act as if one ran after the other" with scenarios {
+  set_time_limit(120s)
+  commands_tried = Writer.all.map(writer => writer.arguments) + ["home history"]
+  with_evening(() => {
+    _ = lines_of("run --until 20:47")
+    check_concurrent(each(commands_tried), each(commands_tried), reads: reads)
+  })
+}
+
+test "a command can run while another makes the home" with scenarios {
+  commands_tried = ["home add lamp=off", "home add tv=off", "home status"]
+  scenarios.run(main, autostart: false, () => {
+    check_concurrent(each(commands_tried), each(commands_tried), reads: reads)
   })
 }
