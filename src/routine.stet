@@ -1,7 +1,8 @@
 // A routine as it's asked for, and as it's booked. Devices and routines are identified by their
 // positions in the home's lists, and times are seconds on the simulated clock.
+import ./times { end_of_clock }
 
-pub type Seconds = Size where it > 0
+pub type Seconds = Int where 1 <= it <= end_of_clock
 
 pub data Step { device: Size, setting: Text, duration: Seconds }
 
