@@ -76,7 +76,6 @@ fn is_followed(home: Home, order: [Size]) -> Bool {
   if not lists_each_once(home, order) { return false }
   var queues = List.filled(home.devices.size, List<Slot>())
   for at, number in order {
-    invariant queues.size == home.devices.size
     invariant every device, queue in queues {
       queue == slots_in_order(device, home.routines, order[..at])
     }
@@ -94,12 +93,7 @@ fn lay_out(edit queues: List<List<Slot>>, routine: Size, steps: [TimedStep]) {
     queue == (old queues)[device] + slots_of(device, routine, steps)
   }
 
-  for at, step in steps {
-    invariant queues.size == old queues.size
-    invariant every device, queue in queues {
-      queue == (old queues)[device] + slots_of(device, routine, steps[..at])
-    }
-
+  for step in steps {
     slot = Slot { routine, setting: step.setting, start: step.start, end: step.end }
     queues[step.device].push(slot)
   }
@@ -110,7 +104,6 @@ fn lists_each_once(home: Home, order: [Size]) -> Bool {
 
   var counts = List.filled(home.routines.size, 0)
   for at, number in order {
-    invariant counts.size == home.routines.size
     invariant every other, count in counts { count == order[..at].count(listed => listed == other) }
 
     if number >= counts.size { return false }

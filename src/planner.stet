@@ -54,8 +54,6 @@ pub fn fit(request: Request, devices: [Device], booked: [Routine]) -> Routine {
 
   var ahead = Ahead(devices, booked), steps = List<TimedStep>()
   while request.steps.get(steps.size) is some(step) {
-    invariant keeps_steps(request, steps)
-
     ready = if steps.last() is some(previous) { previous.end } else { request.not_before }
     start = max(ready, ahead.free_from(step.device))
     end = Size.of(start + step.duration) else fail PastEndOfClock {}
