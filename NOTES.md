@@ -16,3 +16,20 @@
 5. An undone routine leaves nothing behind on a working device.
 6. A kill or a power cut loses nothing that a command has confirmed, and the plan goes on from
    there, with no step skipped or done twice.
+
+## Other rules
+- Routines are booked first come, first served, and a file's from top to bottom. Each gets the
+  earliest times it can have, so `at` means "not before".
+- Booked times never move. An undone routine's slots are only offered to routines booked afterward.
+- Routines that no chain of shared devices puts in order may change places in the reported order as
+  others are booked or undone. Of those free to go next, the one that starts first is listed first.
+- Within one moment, routines finish, then devices fail or are repaired, and then steps start. Each
+  command comes after all that was due at the current moment.
+- A routine is booked even if one of its devices is down, since it may be repaired in time.
+- An undo takes no time, and an undone routine isn't tried again. A device that is down stays stuck
+  at its setting, and is restored when it's repaired.
+- Failing a device that is down, or repairing one that works, does nothing.
+- Submitting a routine again books it again, under a new number.
+- `run` without `--until` goes through scheduled failures and repairs too, and stops the clock at
+  the last thing that was due.
+- A damaged home is refused by every command, and is never repaired or overwritten.
