@@ -73,9 +73,9 @@ one, so a single file of 10,000 takes 3 s, and those ten years in one file take 
 
 Proved:
 - No two routines' slots on a device ever overlap.
-- Undoing a routine never changes a device that another routine has set since. It removes all of
-  that routine's versions and slots from its devices, and a working device always shows the latest
-  version that's left.
+- Undoing a routine never changes a device whose latest version is another routine's. It removes
+  all of the undone routine's versions and slots from its devices, and a working device always shows
+  the latest version that's left.
 - The planner keeps a routine's steps, with their order and lengths, and starts none early.
 
 Checked before every save:
