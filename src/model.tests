@@ -2,7 +2,7 @@
 // tries every way to place a routine, moves a second at a time, and keeps one list of all writes.
 import random
 import ./fixtures { settings, small_home }
-import ./home { Home }
+import ./home { Change, Event, Happening, Home }
 import ./order
 import ./planner
 import ./routine { Request, Step }
@@ -13,7 +13,7 @@ type Delay = Int where 0 <= it <= 12
 
 data Want { device: DeviceNumber, length: Length }
 data Hold { device: Int, setting: Text, from: Int, to: Int }
-data Run { holds: List<Hold>, is_undone: Bool = false }
+data Run { holds: List<Hold>, is_undone: Bool = false, is_done: Bool = false }
 data Fault { device: Int, is_down: Bool, at: Int }
 
 type Model {
@@ -23,7 +23,10 @@ type Model {
   writes: List<(Int, Hold)> = [],
   is_down: [Bool; 4] = [false; 4],
   shown: List<Text> = ["off", "off", "off", "off"],
+  history: List<Event> = [],
 }
+
+fn Model.report(edit self, what: Happening) { @history.push(Event { at: @now, what }) }
 
 fn comes_before(first: [Hold], second: [Hold]) -> Bool {
   first.any(a => second.any(b => a.device == b.device and a.from < b.to))
@@ -57,33 +60,81 @@ fn Model.placements(self, not_before: Int, steps: [Step]) -> List<List<Hold>> {
   found
 }
 
+// Returns the routine that set the device last, of those that haven't been undone, and its setting.
+fn Model.latest_write(self, device: Int) -> (Int, Text)? {
+  (run, hold) =
+    try @writes.last_where(((run, hold)) => hold.device == device and not @runs[run].is_undone)
+  (run, hold.setting)
+}
+
 fn Model.refresh(edit self) {
   for device in 0..4 {
     if @is_down[device] { continue }
-    @shown[device] = "off"
-    for (run, hold) in @writes {
-      if hold.device == device and not @runs[run].is_undone { @shown[device] = hold.setting }
+    @shown[device] = if @latest_write(device) is some((_, setting)) { setting } else { "off" }
+  }
+}
+
+// Reports on each device that the routine had set, in the order that it first set them.
+fn Model.undo(edit self, run: Int, cause: Int) {
+  last_to_set = List.filled_by(4, device => @latest_write(device).map(write => write.0))
+  @runs[run].is_undone = true
+  @refresh()
+  @report(:undone(run, cause))
+
+  var touched = List<Int>()
+  for (writer, hold) in @writes {
+    if writer == run { touched.push_unique(hold.device) }
+  }
+
+  for device in touched {
+    if last_to_set[device] is some(later) and later != run {
+      @report(:kept(device, later))
+    } else if @is_down[device] {
+      @report(:restore_put_off(device))
+    } else {
+      @report(:restored(device, @shown[device]))
     }
   }
 }
 
-// Does whatever is due in this second and hasn't been done.
-fn Model.settle(edit self) {
-  for fault in @faults.filter(fault => fault.at == @now) {
-    @is_down[fault.device] = fault.is_down
-    for (run, hold) in @writes {
-      if @is_down[hold.device] and @now < hold.to { @runs[run].is_undone = true }
-    }
+fn Model.suffer(edit self, fault: Fault) {
+  if @is_down[fault.device] == fault.is_down { return }
 
-    @refresh()
+  @is_down[fault.device] = fault.is_down
+  @report(if fault.is_down { :failed(fault.device) } else { :repaired(fault.device) })
+  for (run, hold) in copy @writes {
+    if @is_down[hold.device] and @now < hold.to and not @runs[run].is_undone {
+      @undo(run, hold.device)
+    }
   }
 
+  stuck_at = copy @shown[fault.device]
+  @refresh()
+  if @shown[fault.device] != stuck_at { @report(:restored(fault.device, @shown[fault.device])) }
+}
+
+// Does whatever is due in this second and hasn't been done.
+fn Model.settle(edit self) {
+  for number in 0..@runs.size {
+    edit run = @runs[number]
+    if run.is_undone or run.is_done or run.holds.any(hold => hold.to > @now) { continue }
+    run.is_done = true
+    @report(:finished(number))
+  }
+
+  for fault in @faults.filter(fault => fault.at == @now) { @suffer(fault) }
   @faults = @faults.filter(fault => fault.at > @now)
+
   for run in 0..@runs.size {
-    for hold in @runs[run].holds.filter(hold => hold.from == @now) {
-      if @runs[run].is_undone or @writes.has((run, hold)) { continue }
-      if @is_down[hold.device] { @runs[run].is_undone = true } else { @writes.push((run, hold)) }
+    step = @runs[run].holds.find_where(hold => hold.from == @now) else continue
+    hold = copy @runs[run].holds[step]
+    if @runs[run].is_undone or @writes.has((run, hold)) { continue }
+    if @is_down[hold.device] {
+      @undo(run, hold.device)
+    } else {
+      @writes.push((run, hold))
       @refresh()
+      @report(:set(run, step))
     }
   }
 }
@@ -100,7 +151,8 @@ type Action =
 const max_searched = 7
 
 fn act(edit home: Home, edit model: Model, action: Action) {
-  match action {
+  reported_before = model.history.size
+  change: Change = match action {
     :submit(delay, wants) => {
       var steps = List<Step>()
       for i, want in wants {
@@ -128,16 +180,17 @@ fn act(edit home: Home, edit model: Model, action: Action) {
         }
       }
 
+      model.report(:booked(model.runs.size))
       model.runs.push(Run { holds })
-      _ = home.apply(:book(fitted))
+      :book(fitted)
     }
     :break_down(device, delay) => {
       model.faults.push(Fault { device, is_down: true, at: model.now + delay })
-      _ = home.apply(:set_health(device, :down, home.now + delay))
+      :set_health(device, :down, home.now + delay)
     }
     :repair(device, delay) => {
       model.faults.push(Fault { device, is_down: false, at: model.now + delay })
-      _ = home.apply(:set_health(device, :up, home.now + delay))
+      :set_health(device, :up, home.now + delay)
     }
     :pass(seconds) => {
       for _ in 0..seconds {
@@ -145,11 +198,12 @@ fn act(edit home: Home, edit model: Model, action: Action) {
         model.settle()
       }
 
-      _ = home.apply(:advance(home.now + seconds))
+      :advance(home.now + seconds)
     }
   }
 
   model.settle()
+  expect home.apply(change) == model.history[reported_before..]
   expect settings(home) == model.shown
   expect home.progress.map(progress => progress is :undone(_, _))
     == model.runs.map(run => run.is_undone)
