@@ -1,11 +1,14 @@
 // Compares the engine with a slow model that shares none of its code. The model has no queues. It
 // tries every way to place a routine, moves a second at a time, and keeps one list of all writes.
 import random
+import server/scenarios { CommandResult, power_loss, run_command }
 import ./fixtures { settings, small_home }
 import ./home { Change, Event, Happening, Home }
+import ./main
 import ./order
 import ./planner
 import ./routine { Request, Step }
+import ./times { end_of_clock }
 
 type DeviceNumber = Int where 0 <= it <= 3
 type Length = Int where 1 <= it <= 6
@@ -146,6 +149,7 @@ type Action =
   | break_down(DeviceNumber, Delay)
   | repair(DeviceNumber, Delay)
   | pass(Delay)
+  | run_out
 
 // The number of placements doubles with each routine, so past this many they aren't all tried.
 const max_searched = 7
@@ -200,11 +204,20 @@ fn act(edit home: Home, edit model: Model, action: Action) {
 
       :advance(home.now + seconds)
     }
+    :run_out => {
+      while not model.faults.is_empty()
+          or model.runs.any(run => not run.is_undone and not run.is_done) {
+        model.now += 1
+        model.settle()
+      }
+
+      :run_plan(end_of_clock)
+    }
   }
 
   model.settle()
   expect home.apply(change) == model.history[reported_before..]
-  expect settings(home) == model.shown
+  expect home.now == model.now and settings(home) == model.shown
   expect home.progress.map(progress => progress is :undone(_, _))
     == model.runs.map(run => run.is_undone)
   expect order.serial_order(home) is not none
@@ -256,3 +269,121 @@ test "it matches on short, crowded evenings" {
 }
 
 test "it matches over a long history" { check(random_actions(each(0..3), 300, each(false, true))) }
+
+// The rest gives the same actions to the real command, which opens the saved files each time.
+
+const device_names: List<Text> = ["lamp", "plug", "tv", "fan"]
+
+fn clock(at: Int) -> Text { "day 1 00:{(at / 60).zero_pad(2)}:{(at % 60).zero_pad(2)}" }
+
+fn label(run: Int) -> Text { "any#{run + 1}" }
+
+fn Model.describe(self, what: Happening) -> Text {
+  match what {
+    :added(device) => "{device_names[device]} is added, set to off"
+    :booked(run) => {
+      holds = @runs[run].holds
+      "{label(run)} is booked for {clock(holds[0].from)} to {clock(holds[holds.size - 1].to)}"
+    }
+    :set(run, step) => {
+      hold = @runs[run].holds[step]
+      "{label(run)} sets {device_names[hold.device]} to {hold.setting}"
+    }
+    :finished(run) => "{label(run)} is done"
+    :failed(device) => "{device_names[device]} fails"
+    :repaired(device) => "{device_names[device]} is repaired"
+    :undone(run, cause) => "{label(run)} is undone, as {device_names[cause]} is down"
+    :restored(device, setting) => "  {device_names[device]} is restored to {setting}"
+    :kept(device, later) => "  {device_names[device]} is left as {label(later)} set it"
+    :restore_put_off(device) => "  {device_names[device]} will be restored once it's repaired"
+  }
+}
+
+// What a command prints if it reports the history from `start` on.
+fn Model.printed_from(self, start: Int) -> CommandResult {
+  lines = @history[start..].map(event => "{clock(event.at)}  {@describe(event.what)}\n")
+  CommandResult { exit_code: 0, stdout: lines.join("") }
+}
+
+fn Model.status(self) -> List<Text> {
+  var lines: List<Text> = [clock(@now)]
+  for device, name in device_names {
+    var line = "{name} {@shown[device]}"
+    if @is_down[device] { line.add(" down") }
+    for (run, hold) in @writes {
+      if hold.device == device and @now < hold.to and not @runs[run].is_undone {
+        line.add(" held by {label(run)}")
+      }
+    }
+
+    lines.push(line)
+  }
+
+  lines
+}
+
+fn give_command(action: Action, next_run: Int) -> CommandResult {
+  match action {
+    :submit(delay, wants) => {
+      var text = "routine any at +{delay}s\n"
+      for i, want in wants {
+        text.add("set {device_names[want.device]} {next_run}.{i} for {want.length}s\n")
+      }
+
+      run_command("home submit -", input: text)
+    }
+    :break_down(device, delay) => run_command("home fail {device_names[device]} --at +{delay}s")
+    :repair(device, delay) => run_command("home repair {device_names[device]} --at +{delay}s")
+    :pass(seconds) => run_command("home run --until +{seconds}s")
+    :run_out => run_command("home run")
+  }
+}
+
+// Returns the lines of a table, with one space between words.
+fn rows_of(command: Str) -> List<Text> {
+  run_command("home {command}").stdout.lines().map(line => line.words().list().join(" "))
+}
+
+fn check_saved(actions: [Action]) {
+  scenarios.run(main.main, autostart: false, () => {
+    var home = small_home(), model = Model {}
+    for device in 0..4 { model.report(:added(device)) }
+    expect run_command("home add lamp=off plug=off tv=off fan=off") == model.printed_from(0)
+
+    for action in actions + [:run_out] {
+      reported_before = model.history.size
+      result = give_command(action, model.runs.size)
+      act(edit home, edit model, action)
+      expect result == model.printed_from(reported_before)
+      power_loss()
+      expect rows_of("status") == model.status()
+    }
+
+    expect run_command("home history") == model.printed_from(0)
+
+    // The order that's printed explains what each working device shows.
+    var serial: List<Text> = ["off", "off", "off", "off"]
+    rows = rows_of("order")
+    expect rows.size == model.runs.size
+    for place, row in rows[..model.runs.count(run => run.is_done)] {
+      number = row.strip_prefix("{place + 1} any#")?.cut(' ').0.to_int() else panic("no routine")
+      expect model.runs[number - 1].is_done
+      for hold in model.runs[number - 1].holds { serial[hold.device] = hold.setting }
+    }
+
+    for device in 0..4 {
+      expect model.is_down[device] or model.shown[device] == serial[device]
+    }
+  })
+}
+
+// Few enough that the clock stays within its first hour.
+type Evening = List<Action> where it.size <= 20
+
+test "the command and its saved files match the model" (actions: Evening) with scenarios {
+  check_saved(actions)
+}
+
+test "they match on crowded evenings with failures" with scenarios {
+  check_saved(random_actions(each(0..40), 20, true))
+}
