@@ -35,6 +35,14 @@ pub fn Device.versions(self) -> [Slot] { @slots[..@started] }
 
 pub fn Device.queue(self) -> [Slot] { @slots[@started..] }
 
+pub spec fn Device.has_started(self, slot: Slot) -> Bool {
+  any at in 0..@started { @slots[at] == slot }
+}
+
+pub spec fn Device.has_queued(self, slot: Slot) -> Bool {
+  any at in @started..@slots.size { @slots[at] == slot }
+}
+
 // Returns the routine that is in the middle of a step on this device.
 pub fn Device.holder(self, now: Size) -> Size? {
   latest = try @versions().last()
@@ -45,6 +53,10 @@ pub fn Device.holder(self, now: Size) -> Size? {
 pub fn Device.reserve(edit self, slot: Slot) -> Bool {
   claim @setting == old @setting and @versions() == (old self).versions()
   claim if result { is_permutation(@slots, old @slots + [slot]) } else { @slots == old @slots }
+  claim every other: Slot {
+    @has_started(other) == (old self).has_started(other)
+      and @has_queued(other) == ((old self).has_queued(other) or (result and other == slot))
+  }
 
   at = @slots.partition_point(other => other.end <= slot.start)
   if at < @started or (at < @slots.size and @slots[at].start < slot.end) { return false }
@@ -57,6 +69,11 @@ pub fn Device.start_next(edit self) {
   require not @is_down and @started < @slots.size
   claim @setting == (old self).queue()[0].setting
   claim @slots == old @slots and @started == old @started + 1
+  claim every slot: Slot {
+    is_next = slot == (old @slots)[old @started]
+    @has_started(slot) == ((old self).has_started(slot) or is_next)
+      and @has_queued(slot) == ((old self).has_queued(slot) and not is_next)
+  }
 
   @setting = @slots[@started].setting
   @started += 1
@@ -67,6 +84,10 @@ pub fn Device.undo(edit self, routine: Size) {
   // The routine's slots all go, and nobody else's do.
   claim @slots == (old @slots).filter(slot => slot.routine != routine)
   claim @versions() == (old self).versions().filter(slot => slot.routine != routine)
+  claim every slot: Slot {
+    @has_started(slot) == ((old self).has_started(slot) and slot.routine != routine)
+      and @has_queued(slot) == ((old self).has_queued(slot) and slot.routine != routine)
+  }
 
   // A later routine's setting is never overwritten.
   claim if (old self).versions().last() is some(latest) and latest.routine != routine {

@@ -1,9 +1,11 @@
 // The engine's whole state, and the changes that can be made to it. The same changes always give
 // the same home, so replaying them brings back the plan, the versions and the clock.
+part home_rules
+
 import bytes { Bytes }
 import sorted { SortedMap }
 import ./device { Device, Slot }
-import ./routine { Routine }
+import ./routine { Routine, TimedStep, runs_in_sequence }
 
 pub type Health = up | down
 
@@ -51,6 +53,30 @@ pub type Home {
   agenda: SortedMap<Turn, Due> = SortedMap.new(),
   health_changes: Size = 0,
 }
+  claim @progress.size == @routines.size and @agenda.is_valid()
+  claim every routine in @routines { runs_in_sequence(routine.steps) }
+  // The devices have the steps of the routines that haven't been undone, and nothing else.
+  claim steps_have_slots(@devices, @routines, @progress)
+  claim slots_are_steps(@devices, @routines)
+  claim every device in @devices {
+    every slot in device.slots { is_live(@progress, slot.routine) }
+  }
+  // No step has started early, and none is overdue.
+  claim keeps_time(@routines, @progress, @now)
+  // The agenda has each running routine's next work, and no other work of a routine's.
+  claim every number, progress in @progress {
+    if progress is :running(count) {
+      (turn, due) = next_work(@routines[number], number, count)
+      @agenda.get(turn) == due
+    }
+  }
+  claim every entry in @agenda.entries() {
+    entry.key.0 >= @now and match entry.value {
+      :health(device, _) => entry.key.1 == Int(Phase.health) and device < @devices.size
+      :step(number) | :finish(number) => @progress.get(number) is some(:running(count))
+        and next_work(@routines[number], number, count) == (entry.key, entry.value)
+    }
+  }
 
 pub fn Home.new() -> Home { Home {} }
 
@@ -76,6 +102,10 @@ pub fn Home.planned_health(self) -> List<Event> {
 // Makes the change, and then does all that is due. It panics on a change that doesn't suit this
 // home, so check what a user asks for first.
 pub fn Home.apply(edit self, change: Change) -> List<Event> {
+  // Each step starts at the time that it was booked for, and nothing that's due is left waiting.
+  claim every event in result { is_on_time(event, @routines) }
+  claim if @next_due() is some(time) { time > @now }
+
   var events = List<Event>(), until = @now
   match change {
     :add_device(name, setting) => events.push(@event(:added(@add_device(name, setting))))
@@ -86,13 +116,20 @@ pub fn Home.apply(edit self, change: Change) -> List<Event> {
 
   if until < @now { panic("the clock only moves forward") }
   while @next_due() is some(time) and time <= until {
-    entry = @agenda.pop_first() else panic("something is due")
-    @now = time
-    for what in @carry_out(entry.value) { events.push(@event(what)) }
+    invariant @now <= until and every event in events { is_on_time(event, @routines) }
+
+    @move_clock(time)
+    for what in @carry_out_next() { events.push(@event(what)) }
   }
 
-  if change is :advance(_) or @next_due() is not none { @now = until }
+  if change is :advance(_) or @next_due() is not none { @move_clock(until) }
   events
+}
+
+fn Home.move_clock(edit self, to: Size) {
+  proved require @now <= to and if @next_due() is some(time) { to <= time }
+
+  @now = to
 }
 
 fn Home.event(self, take what: Happening) -> Event { Event { at: @now, what } }
@@ -109,16 +146,34 @@ fn Home.add_device(edit self, name: Str, setting: Str) -> Size {
 fn Home.book(edit self, routine: Routine) -> Size {
   require routine.start() >= @now
 
+  if not routine.is_in_sequence() { panic("the planner keeps a routine's steps in order") }
   number = @routines.size
-  for step in routine.steps {
-    slot = Slot { routine: number, setting: step.setting, start: step.start, end: step.end }
-    if not @devices[step.device].reserve(slot) { panic("the planner only uses gaps") }
-  }
-
+  reserve_slots(edit @devices, number, routine.steps)
   @routines.push(routine)
   @progress.push(:running(0))
-  @schedule_next(number, 0)
+  (turn, due) = next_work(routine, number, 0)
+  _ = @agenda.put(turn, due)
   number
+}
+
+fn reserve_slots(edit devices: List<Device>, routine: Size, steps: [TimedStep]) {
+  claim devices.size == old devices.size
+  claim every step in steps {
+    step.device < devices.size and devices[step.device].has_queued(step.slot(routine))
+  }
+
+  claim every number, was in old devices {
+    every slot: Slot {
+      devices[number].has_started(slot) == was.has_started(slot)
+        and devices[number].has_queued(slot)
+          == (was.has_queued(slot)
+            or any step in steps { step.device == number and step.slot(routine) == slot })
+    }
+  }
+
+  for step in steps {
+    if not devices[step.device].reserve(step.slot(routine)) { panic("the planner only uses gaps") }
+  }
 }
 
 fn Home.schedule_health(edit self, device: Size, health: Health, at: Size) {
@@ -129,17 +184,12 @@ fn Home.schedule_health(edit self, device: Size, health: Health, at: Size) {
 }
 
 // Returns what a routine does next, and when.
-fn Home.next_work(self, routine: Size, steps_started: Size) -> (Turn, Due) {
-  if @routines[routine].steps.get(steps_started) is some(step) {
-    ((step.start, Int(Phase.step), routine), :step(routine))
+fn next_work(routine: Routine, number: Size, steps_started: Size) -> (Turn, Due) {
+  if routine.steps.get(steps_started) is some(step) {
+    ((step.start, Int(Phase.step), number), :step(number))
   } else {
-    ((@routines[routine].end(), Int(Phase.finish), routine), :finish(routine))
+    ((routine.end(), Int(Phase.finish), number), :finish(number))
   }
-}
-
-fn Home.schedule_next(edit self, routine: Size, steps_started: Size) {
-  (turn, due) = @next_work(routine, steps_started)
-  _ = @agenda.put(turn, due)
 }
 
 fn Home.steps_started(self, routine: Size) -> Size {
@@ -147,26 +197,44 @@ fn Home.steps_started(self, routine: Size) -> Size {
   count
 }
 
-fn Home.carry_out(edit self, due: Due) -> List<Happening> {
-  match due {
+// Does the first work on the agenda, and takes it off.
+fn Home.carry_out_next(edit self) -> List<Happening> {
+  proved require @next_due() == @now
+  claim @now == old @now and @routines == old @routines
+  claim every what in result { is_on_time(Event { at: @now, what }, @routines) }
+
+  entry = copy @agenda.first() else panic("something is due")
+  match entry.value {
     :finish(routine) => {
+      _ = @agenda.pop_first()
       @progress[routine] = :done
       [:finished(routine)]
     }
-    :health(device, :down) => @break_down(device)
-    :health(device, :up) => @repair(device)
+    :health(device, health) => {
+      _ = @agenda.pop_first()
+      if health is :down { @break_down(device) } else { @repair(device) }
+    }
     :step(routine) => @start_step(routine)
   }
 }
 
 fn Home.start_step(edit self, routine: Size) -> List<Happening> {
+  proved require @progress.get(routine) is some(:running(count))
+    and @routines[routine].steps.get(count) is some(due)
+    and due.start == @now
+
   step = @steps_started(routine)
   device = @routines[routine].steps[step].device
   if @devices[device].is_down { return @abort(routine, device) }
 
+  prove @devices[device].started < @devices[device].slots.size
+    and @devices[device].slots[@devices[device].started]
+      == @routines[routine].steps[step].slot(routine)
   @devices[device].start_next()
   @progress[routine] = :running(step + 1)
-  @schedule_next(routine, step + 1)
+  _ = @agenda.remove(next_work(@routines[routine], routine, step).0)
+  (turn, due) = next_work(@routines[routine], routine, step + 1)
+  _ = @agenda.put(turn, due)
   [:set(routine, step)]
 }
 
@@ -198,24 +266,42 @@ fn Home.abort(edit self, routine: Size, cause: Size) -> List<Happening> {
   // None of its devices keeps a version or a queued slot of the routine's.
   claim every step in (old @routines)[routine].steps { is_rid_of(@devices[step.device], routine) }
 
-  (turn, _) = @next_work(routine, @steps_started(routine))
+  (turn, _) = next_work(@routines[routine], routine, @steps_started(routine))
   _ = @agenda.remove(turn)
   @progress[routine] = :undone(@now, cause)
 
-  var happened: List<Happening> = [:undone(routine, cause)]
-  used = Set.of(@routines[routine].steps.map(step => step.device))
+  [:undone(routine, cause)] + undo_on_devices(edit @devices, routine, @routines[routine].steps)
+}
+
+// Undoes the routine on each device that its steps use.
+fn undo_on_devices(
+  edit devices: List<Device>,
+  routine: Size,
+  steps: [TimedStep],
+) -> List<Happening> {
+  claim keeps_later_settings(old devices, devices, routine)
+  claim every what in result { what is not :set(_, _) }
+  claim every number, was in old devices {
+    if any step in steps { step.device == number } {
+      drops(was, devices[number], routine)
+    } else {
+      devices[number] == was
+    }
+  }
+
+  var happened = List<Happening>()
+  used = Set.of(steps.map(step => step.device))
   for number in used {
-    invariant @devices.size == old @devices.size
-    invariant every other, was in old @devices {
-      if _rest.has(other) { @devices[other] == was }
+    invariant keeps_later_settings(old devices, devices, routine)
+    invariant every other, was in old devices {
+      if used.has(other) and not _rest.has(other) {
+        drops(was, devices[other], routine)
+      } else {
+        devices[other] == was
+      }
     }
 
-    invariant keeps_later_settings(old @devices, @devices, routine)
-    invariant every other in used {
-      _rest.has(other) or (other < @devices.size and is_rid_of(@devices[other], routine))
-    }
-
-    edit device = @devices[number]
+    edit device = devices[number]
     has_set = device.versions().any(version => version.routine == routine)
     last_to_set = device.versions().last()?.routine
     device.undo(routine)
@@ -232,16 +318,4 @@ fn Home.abort(edit self, routine: Size, cause: Size) -> List<Happening> {
   }
 
   happened
-}
-
-spec fn keeps_later_settings(before: [Device], after: [Device], undone: Size) -> Bool {
-  after.size == before.size and every number, was in before {
-    if was.started > 0 and was.slots[was.started - 1].routine != undone {
-      after[number].setting == was.setting
-    }
-  }
-}
-
-spec fn is_rid_of(device: Device, routine: Size) -> Bool {
-  every slot in device.slots { slot.routine != routine }
 }

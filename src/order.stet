@@ -3,7 +3,7 @@ part proofs/order
 
 import sorted { SortedMap }
 import ./device { Slot }
-import ./home { Home }
+import ./home { Home, queues_run_out }
 import ./routine { Routine, TimedStep }
 
 // Returns the routines that haven't been undone, finished or not, in the order to report. It's none
@@ -11,11 +11,11 @@ import ./routine { Routine, TimedStep }
 pub fn serial_order(home: Home) -> List<Size>? {
   claim if result is some(order) { all_devices_follow(home, order) }
 
-  // Once a working device's queue has run out, it shows what running the routines one at a time in
-  // this order would leave.
+  // Once the plan has run out, or just its own queue, a working device shows what running the
+  // routines one at a time in this order would leave.
   claim if result is some(order) {
     every number, device in home.devices {
-      if not device.is_down and device.started == device.slots.size {
+      if not device.is_down and (home.next_due() is none or device.started == device.slots.size) {
         device.setting == after_routines(device.initial, number, home.routines, order)
       }
     }
@@ -23,6 +23,12 @@ pub fn serial_order(home: Home) -> List<Size>? {
 
   order = propose(home)
   if not is_followed(home, order) { return none }
+
+  prove if home.next_due() is none {
+    every device in home.devices { device.started == device.slots.size }
+  } by {
+    queues_run_out(home)
+  }
 
   prove every number, device in home.devices {
     ends_at(device.initial, device.slots)

@@ -1,0 +1,90 @@
+// What follows from the claims on a Home, and the terms that those claims use.
+part of home
+
+// Two routines that haven't been undone never have steps on one device at the same moment.
+pub proof fn steps_never_overlap(home: Home, one: Size, other: Size) {
+  require is_live(home.progress, one) and is_live(home.progress, other) and one != other
+  claim every a in home.routines[one].steps {
+    every b in home.routines[other].steps {
+      a.device != b.device or a.end <= b.start or b.end <= a.start
+    }
+  }
+}
+
+// Once the plan has run out, so has every queue, and each routine is done or undone.
+pub proof fn queues_run_out(home: Home) {
+  require home.next_due() is none
+  claim every progress in home.progress { progress is not :running(_) }
+  claim every device in home.devices { device.started == device.slots.size }
+}
+
+pub spec fn is_live(progress: [Progress], routine: Int) -> Bool {
+  0 <= routine < progress.size and progress[routine] is not :undone(_, _)
+}
+
+pub spec fn has_started(progress: Progress, step: Int) -> Bool {
+  progress is :done or (progress is :running(count) and step < count)
+}
+
+// A step that has started is one of its device's versions, and any other is in its queue.
+spec fn steps_have_slots(devices: [Device], routines: [Routine], progress: [Progress]) -> Bool {
+  every number, routine in routines {
+    every i, step in routine.steps {
+      step.device < devices.size
+        and if is_live(progress, number) {
+          if has_started(progress[number], i) {
+            devices[step.device].has_started(step.slot(number))
+          } else {
+            devices[step.device].has_queued(step.slot(number))
+          }
+        }
+    }
+  }
+}
+
+pub spec fn slots_are_steps(devices: [Device], routines: [Routine]) -> Bool {
+  every number, device in devices {
+    every slot in device.slots {
+      slot.routine < routines.size and any step in routines[slot.routine].steps {
+        step.device == number and step.slot(slot.routine) == slot
+      }
+    }
+  }
+}
+
+spec fn keeps_time(routines: [Routine], progress: [Progress], now: Int) -> Bool {
+  every number, routine in routines {
+    if is_live(progress, number) {
+      every i, step in routine.steps {
+        if has_started(progress[number], i) { step.start <= now } else { now <= step.start }
+      }
+        and match progress[number] {
+          :running(count) => count <= routine.steps.size and now <= routine.end()
+          else => routine.end() <= now
+        }
+    }
+  }
+}
+
+spec fn is_on_time(event: Event, routines: [Routine]) -> Bool {
+  if event.what is :set(routine, step) { routines.get(routine)?.steps.get(step)?.start == event.at }
+}
+
+spec fn keeps_later_settings(before: [Device], after: [Device], undone: Size) -> Bool {
+  after.size == before.size and every number, was in before {
+    if was.started > 0 and was.slots[was.started - 1].routine != undone {
+      after[number].setting == was.setting
+    }
+  }
+}
+
+spec fn is_rid_of(device: Device, routine: Size) -> Bool {
+  every slot in device.slots { slot.routine != routine }
+}
+
+spec fn drops(before: Device, after: Device, routine: Size) -> Bool {
+  every slot: Slot {
+    after.has_started(slot) == (before.has_started(slot) and slot.routine != routine)
+      and after.has_queued(slot) == (before.has_queued(slot) and slot.routine != routine)
+  }
+}
