@@ -52,6 +52,7 @@ pub fn Device.holder(self, now: Size) -> Size? {
 // Puts the slot in a gap of the queue, or returns false if there's no such gap.
 pub fn Device.reserve(edit self, slot: Slot) -> Bool {
   claim @setting == old @setting and @versions() == (old self).versions()
+  claim @is_down == old @is_down
   claim if result { is_permutation(@slots, old @slots + [slot]) } else { @slots == old @slots }
   claim every other: Slot {
     @has_started(other) == (old self).has_started(other)

@@ -106,6 +106,11 @@ pub fn Home.apply(edit self, change: Change) -> List<Event> {
   claim every event in result { is_on_time(event, @routines) }
   claim if @next_due() is some(time) { time > @now }
 
+  // Until a device is told to fail, no routine is undone.
+  claim if (old self).is_trouble_free() and change is not :set_health(_, :down, _) {
+    @is_trouble_free()
+  }
+
   var events = List<Event>(), until = @now
   match change {
     :add_device(name, setting) => events.push(@event(:added(@add_device(name, setting))))
@@ -117,6 +122,9 @@ pub fn Home.apply(edit self, change: Change) -> List<Event> {
   if until < @now { panic("the clock only moves forward") }
   while @next_due() is some(time) and time <= until {
     invariant @now <= until and every event in events { is_on_time(event, @routines) }
+    invariant if (old self).is_trouble_free() and change is not :set_health(_, :down, _) {
+      @is_trouble_free()
+    }
 
     @move_clock(time)
     for what in @carry_out_next() { events.push(@event(what)) }
@@ -202,6 +210,7 @@ fn Home.carry_out_next(edit self) -> List<Happening> {
   proved require @next_due() == @now
   claim @now == old @now and @routines == old @routines
   claim every what in result { is_on_time(Event { at: @now, what }, @routines) }
+  claim if (old self).is_trouble_free() { @is_trouble_free() }
 
   entry = copy @agenda.first() else panic("something is due")
   match entry.value {
@@ -239,6 +248,8 @@ fn Home.start_step(edit self, routine: Size) -> List<Happening> {
 }
 
 fn Home.break_down(edit self, device: Size) -> List<Happening> {
+  claim every what in result { what is not :set(_, _) }
+
   if @devices[device].is_down { return [] }
 
   @devices[device].break_down()
@@ -260,6 +271,13 @@ fn Home.repair(edit self, number: Size) -> List<Happening> {
 
 // Ends a routine because the device `cause` is down, and undoes it everywhere.
 fn Home.abort(edit self, routine: Size, cause: Size) -> List<Happening> {
+  // A routine is only undone for a device that's down, and that it has a step on at this moment.
+  proved require cause < @devices.size and @devices[cause].is_down
+  proved require @progress.get(routine) is some(:running(_))
+    and any step in @routines[routine].steps {
+      step.device == cause and step.start <= @now < step.end
+    }
+
   // A device that a later routine has set keeps that setting.
   claim keeps_later_settings(old @devices, @devices, routine)
 

@@ -66,6 +66,13 @@ spec fn keeps_time(routines: [Routine], progress: [Progress], now: Int) -> Bool 
   }
 }
 
+// No device is down or is going to fail, and no routine has been undone.
+pub spec fn Home.is_trouble_free(self) -> Bool {
+  every device in @devices { not device.is_down }
+    and every entry in @agenda.entries() { entry.value is not :health(_, :down) }
+    and every progress in @progress { progress is not :undone(_, _) }
+}
+
 spec fn is_on_time(event: Event, routines: [Routine]) -> Bool {
   if event.what is :set(routine, step) { routines.get(routine)?.steps.get(step)?.start == event.at }
 }
