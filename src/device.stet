@@ -19,7 +19,7 @@ pub type Device {
   // A working device shows its latest version.
   claim @is_down or @setting == last_setting(@initial, @slots[..@started])
 
-spec fn take_turns(slots: [Slot]) -> Bool {
+pub spec fn take_turns(slots: [Slot]) -> Bool {
   every later in 0..slots.size {
     every earlier in 0..later { slots[earlier].end <= slots[later].start }
   }

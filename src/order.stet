@@ -1,15 +1,18 @@
 // Works out the one order of routines that all the devices agree on.
-part proofs/order
+part proofs/order, proofs/sorting
 
 import sorted { SortedMap }
-import ./device { Slot }
-import ./home { Home, queues_run_out }
-import ./routine { Routine, TimedStep }
+import ./device { Device, Slot, take_turns }
+import ./home { Home, is_live, queues_run_out }
+import ./routine { Routine, TimedStep, runs_in_sequence }
 
 // Returns the routines that haven't been undone, finished or not, in the order to report. It's none
 // if the devices disagree, which only a bug could cause.
 pub fn serial_order(home: Home) -> List<Size>? {
   claim if result is some(order) { all_devices_follow(home, order) }
+
+  // If there's an order, it's found.
+  claim if devices_agree(home) { result is not none }
 
   // Once the plan has run out, or just its own queue, a working device shows what running the
   // routines one at a time in this order would leave.
@@ -22,6 +25,7 @@ pub fn serial_order(home: Home) -> List<Size>? {
   }
 
   order = propose(home)
+  prove if devices_agree(home) { all_devices_follow(home, order) } by { sorting_works(home, order) }
   if not is_followed(home, order) { return none }
 
   prove if home.next_due() is none {
@@ -43,28 +47,39 @@ pub fn serial_order(home: Home) -> List<Size>? {
 // Sorts the routines so that each follows its neighbors in the queues. Of those that are free to go
 // next, it takes the one that starts first.
 fn propose(home: Home) -> List<Size> {
-  var followers = List.filled(home.routines.size, List<Size>())
-  var waits_for = List.filled(home.routines.size, 0)
-  for device in home.devices {
-    for i in 1..device.slots.size {
-      (first, second) = (device.slots[i - 1].routine, device.slots[i].routine)
-      if first == second { continue }
-      followers[first].push(second)
-      waits_for[second] += 1
-    }
-  }
+  claim is_sorted_out(home, result)
 
+  var followers = followers_in_queues(home), waits_for = count_leaders(followers)
   var ready = SortedMap<(Size, Size), ()>.new(), order = List<Size>()
   for number, routine in home.routines {
+    invariant holds_starts(ready, home.routines)
+    invariant every other in 0..home.routines.size {
+      is_ready(ready, home.routines, other)
+        == (other < number and waits_for[other] == 0 and is_live(home.progress, other))
+    }
+
     if waits_for[number] == 0 and home.progress[number] is not :undone(_, _) {
       _ = ready.put((routine.start(), number), ())
     }
   }
 
   while ready.pop_first() is some(entry) {
+    invariant holds_starts(ready, home.routines) and counts_leaders(waits_for, followers)
+    invariant has_released(home, waits_for, ready, order)
+    invariant keeps_rest(home, followers, order)
+    invariant every listed in order { listed < followers.size and followers[listed].size == 0 }
+    invariant follows_leaders(home.devices, order)
+
     (_, number) = entry.key
+    prove waits_for[number] == 0
+    prove every list in followers { not list.has(number) } by { leader_count(followers, number) }
     order.push(number)
-    for follower in followers[number] {
+    while followers[number].pop() is some(follower) {
+      invariant holds_starts(ready, home.routines) and counts_leaders(waits_for, followers)
+      invariant has_released(home, waits_for, ready, order)
+      invariant keeps_rest(home, followers, order)
+      invariant every listed in order { listed == number or followers[listed].size == 0 }
+
       waits_for[follower] -= 1
       if waits_for[follower] == 0 {
         _ = ready.put((home.routines[follower].start(), follower), ())
@@ -72,12 +87,72 @@ fn propose(home: Home) -> List<Size> {
     }
   }
 
+  prove every number in 0..home.routines.size {
+    waits_for[number] == 0 or any list in followers { list.has(number) }
+  } by {
+    leader_count(followers, number)
+  }
+
   order
+}
+
+// For each routine, the others that come straight after it in some queue.
+fn followers_in_queues(home: Home) -> List<List<Size>> {
+  claim keeps_rest(home, result, [])
+
+  var followers = List.filled(home.routines.size, List<Size>())
+  for number, device in home.devices {
+    invariant followers.size == home.routines.size
+    invariant every first, list in followers {
+      every second: Size {
+        list.has(second) == leads(home.devices[..number], first, second)
+      }
+    }
+
+    for i in 1..device.slots.size {
+      invariant followers.size == home.routines.size
+      invariant every first, list in followers {
+        every second: Size {
+          list.has(second)
+            == (leads(home.devices[..number], first, second)
+              or leads_in(device.slots, i, first, second))
+        }
+      }
+
+      (first, second) = (device.slots[i - 1].routine, device.slots[i].routine)
+      if first != second { followers[first].push(second) }
+    }
+  }
+
+  followers
+}
+
+// For each routine, the number of times that it's a follower.
+fn count_leaders(followers: [List<Size>]) -> List<Int> {
+  claim counts_leaders(result, followers)
+
+  var counts = List.filled(followers.size, 0)
+  for first, list in followers {
+    invariant counts.size == followers.size
+      and every number, count in counts { count == times_listed(followers[..first], number) }
+
+    for at, follower in list {
+      invariant counts.size == followers.size and every number, count in counts {
+        count
+          == times_listed(followers[..first], number) + list[..at].count(listed => listed == number)
+      }
+
+      counts[follower] += 1
+    }
+  }
+
+  counts
 }
 
 // Lays the routines' steps out one routine at a time, and compares that with the real queues.
 fn is_followed(home: Home, order: [Size]) -> Bool {
-  claim if result { all_devices_follow(home, order) }
+  claim result
+    == (all_devices_follow(home, order) and order.all(number => number < home.routines.size))
 
   if not lists_each_once(home, order) { return false }
   var queues = List.filled(home.devices.size, List<Slot>())
@@ -106,7 +181,7 @@ fn lay_out(edit queues: List<List<Slot>>, routine: Size, steps: [TimedStep]) {
 }
 
 fn lists_each_once(home: Home, order: [Size]) -> Bool {
-  claim if result { is_complete(home, order) }
+  claim result == (is_complete(home, order) and order.all(number => number < home.routines.size))
 
   var counts = List.filled(home.routines.size, 0)
   for at, number in order {
@@ -119,6 +194,31 @@ fn lists_each_once(home: Home, order: [Size]) -> Bool {
   every number, count in counts {
     count == if home.progress.get(number) is some(:undone(_, _)) { 0 } else { 1 }
   }
+}
+
+// Gives each routine a rank below `limit`.
+pub spec data Ranking { ranks: List<Int>, limit: Int }
+
+spec fn Ranking.of(self, routine: Int) -> Int { @ranks.get(routine) else 0 }
+
+// Wherever two routines share a device, the one with the lower rank has it first.
+spec fn is_respected(ranking: Ranking, devices: [Device]) -> Bool {
+  ranking.limit > 0
+    and every rank in ranking.ranks { 0 <= rank < ranking.limit }
+    and every device in devices {
+      every a in device.slots {
+        every b in device.slots {
+          if a.start < b.start and a.routine != b.routine {
+            ranking.of(a.routine) < ranking.of(b.routine)
+          }
+        }
+      }
+    }
+}
+
+// All the devices agree on which routine comes first.
+pub spec fn devices_agree(home: Home) -> Bool {
+  any ranking: Ranking { is_respected(ranking, home.devices) }
 }
 
 // The order has each routine once, apart from the undone ones, which it leaves out.
