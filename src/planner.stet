@@ -5,7 +5,10 @@
 // routine has to go ahead, and so does every routine that's ahead of that one anywhere. That may
 // delay steps that were already placed, so the planner goes round again until nothing changes. As
 // a routine only goes ahead when it must, every step gets the earliest time that it could have.
-import ./device { Device }
+part proofs/planner
+
+import ./device { Device, Slot }
+import ./home { slots_are_steps }
 import ./routine { Request, Routine, TimedStep }
 
 pub data PastEndOfClock {}
@@ -30,14 +33,37 @@ fn Ahead.free_from(self, device: Size) -> Size {
 
 // Lets through each routine that the step can't get in front of. Returns whether there were any.
 fn Ahead.give_way(edit self, step: TimedStep) -> Bool {
+  proved require slots_are_steps(@devices, @booked) and @is_closed() and step.device < @devices.size
+  claim @devices == old @devices and @booked == old @booked
+  claim @is_closed() and @ends_in_time(step)
+  claim every device, count in @slot_counts { count >= (old @slot_counts)[device] }
+  claim result or @slot_counts == old @slot_counts
+
   count_before = @slot_counts[step.device]
   var cutoffs: List<(Size, Size)> = [(step.device, step.end)]
   while cutoffs.pop() is some((device, cutoff)) {
+    invariant @devices == old @devices and @booked == old @booked and @counts_only_ahead()
+    invariant every other, count in @slot_counts { count >= (old @slot_counts)[other] }
+    invariant @will_reach(cutoffs, step)
+    invariant @slot_counts[step.device] > count_before
+      or (@slot_counts == old @slot_counts and every (other, _) in cutoffs { other == step.device })
+
     while @devices[device].slots.get(@slot_counts[device]) is some(slot) and slot.start < cutoff {
+      invariant @devices == old @devices and @booked == old @booked and @counts_only_ahead()
+      invariant every other, count in @slot_counts { count >= (old @slot_counts)[other] }
+      invariant @will_reach(cutoffs + [(device, cutoff)], step)
+      invariant @slot_counts[step.device] > count_before
+        or (@slot_counts == old @slot_counts
+          and device == step.device
+          and every (other, _) in cutoffs { other == step.device })
+
       @slot_counts[device] += 1
       if @is_ahead[slot.routine] { continue }
       @is_ahead[slot.routine] = true
+      spec earlier = cutoffs
       for theirs in @booked[slot.routine].steps { cutoffs.push((theirs.device, theirs.end)) }
+      prove every pair in earlier { cutoffs.has(pair) }
+      prove every theirs in @booked[slot.routine].steps { cutoffs.has((theirs.device, theirs.end)) }
     }
   }
 
@@ -47,6 +73,11 @@ fn Ahead.give_way(edit self, step: TimedStep) -> Bool {
 // Gives each step the earliest time at which all the devices still agree on one order. The slots of
 // the `booked` routines don't move.
 pub fn fit(request: Request, devices: [Device], booked: [Routine]) -> Routine {
+  proved require slots_are_steps(devices, booked)
+
+  // The routine uses gaps only, and has the same routines ahead of it on every device.
+  claim if succeeds { fits_in(result.steps, devices) }
+
   // Every step is kept as it was asked for, in order, and none starts early.
   claim if succeeds {
     keeps_steps(request, result.steps) and result.steps.size == request.steps.size
@@ -54,6 +85,10 @@ pub fn fit(request: Request, devices: [Device], booked: [Routine]) -> Routine {
 
   var ahead = Ahead(devices, booked), steps = List<TimedStep>()
   while request.steps.get(steps.size) is some(step) {
+    invariant ahead.devices == devices and ahead.booked == booked and ahead.is_closed()
+    invariant keeps_steps(request, steps)
+    invariant every placed in steps { ahead.starts_in_time(placed) and ahead.ends_in_time(placed) }
+
     ready = if steps.last() is some(previous) { previous.end } else { request.not_before }
     start = max(ready, ahead.free_from(step.device))
     end = Size.of(start + step.duration) else fail PastEndOfClock {}
@@ -66,6 +101,7 @@ pub fn fit(request: Request, devices: [Device], booked: [Routine]) -> Routine {
     }
   }
 
+  prove goes_between(steps, devices, ahead.is_ahead)
   Routine { name: request.name, steps }
 }
 
@@ -76,4 +112,30 @@ spec fn keeps_steps(request: Request, steps: [TimedStep]) -> Bool {
       and timed.end - timed.start == request.steps[i].duration
       and timed.start >= if i == 0 { request.not_before } else { steps[i - 1].end }
   }
+}
+
+pub spec fn is_marked(marks: [Bool], routine: Int) -> Bool { marks.get(routine) else false }
+
+// On every device, the marked routines come first, then the steps, and then the other routines.
+pub spec fn goes_between(steps: [TimedStep], devices: [Device], is_ahead: [Bool]) -> Bool {
+  every device in devices {
+    every a in device.slots {
+      every b in device.slots {
+        if a.start < b.start and is_marked(is_ahead, b.routine) { is_marked(is_ahead, a.routine) }
+      }
+    }
+  }
+    and every step in steps {
+      step.device < devices.size and every slot in devices[step.device].slots {
+        if is_marked(is_ahead, slot.routine) {
+          slot.end <= step.start
+        } else {
+          step.end <= slot.start
+        }
+      }
+    }
+}
+
+pub spec fn fits_in(steps: [TimedStep], devices: [Device]) -> Bool {
+  any is_ahead: List<Bool> { goes_between(steps, devices, is_ahead) }
 }
