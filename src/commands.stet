@@ -1,5 +1,6 @@
 // Checks what a user asks for, and turns it into changes.
 import ./home { Health, Home }
+import ./order { devices_agree }
 import ./planner
 import ./refusal { Refusal }
 import ./routine_file { is_word }
@@ -23,6 +24,8 @@ pub fn add_device(edit transaction: Transaction, description: Str) {
 
 // Books each routine in the text, in the order that they're written.
 pub fn submit(edit transaction: Transaction, text: Str) {
+  claim if devices_agree(old transaction.home) { devices_agree(transaction.home) }
+
   requests =
     routine_file.parse(text, transaction.home.now, name => transaction.home.find_device(name))
   for request in requests {

@@ -106,6 +106,9 @@ pub fn Home.apply(edit self, change: Change) -> List<Event> {
   claim every event in result { is_on_time(event, @routines) }
   claim if @next_due() is some(time) { time > @now }
 
+  // Booked times never move, and an undone routine never comes back.
+  claim follows_from(old self, self, change)
+
   // Until a device is told to fail, no routine is undone.
   claim if (old self).is_trouble_free() and change is not :set_health(_, :down, _) {
     @is_trouble_free()
@@ -121,6 +124,7 @@ pub fn Home.apply(edit self, change: Change) -> List<Event> {
 
   if until < @now { panic("the clock only moves forward") }
   while @next_due() is some(time) and time <= until {
+    invariant follows_from(old self, self, change)
     invariant @now <= until and every event in events { is_on_time(event, @routines) }
     invariant if (old self).is_trouble_free() and change is not :set_health(_, :down, _) {
       @is_trouble_free()
@@ -209,6 +213,7 @@ fn Home.steps_started(self, routine: Size) -> Size {
 fn Home.carry_out_next(edit self) -> List<Happening> {
   proved require @next_due() == @now
   claim @now == old @now and @routines == old @routines
+  claim revives_none(old @progress, @progress)
   claim every what in result { is_on_time(Event { at: @now, what }, @routines) }
   claim if (old self).is_trouble_free() { @is_trouble_free() }
 

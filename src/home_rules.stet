@@ -73,6 +73,21 @@ pub spec fn Home.is_trouble_free(self) -> Bool {
     and every progress in @progress { progress is not :undone(_, _) }
 }
 
+pub spec fn follows_from(before: Home, after: Home, change: Change) -> Bool {
+  revives_none(before.progress, after.progress)
+    and if change is :book(routine) {
+      after.routines == before.routines + [routine]
+    } else {
+      after.routines == before.routines
+    }
+}
+
+spec fn revives_none(before: [Progress], after: [Progress]) -> Bool {
+  every routine in 0..before.size {
+    if is_live(after, routine) { is_live(before, routine) }
+  }
+}
+
 spec fn is_on_time(event: Event, routines: [Routine]) -> Bool {
   if event.what is :set(routine, step) { routines.get(routine)?.steps.get(step)?.start == event.at }
 }

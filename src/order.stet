@@ -1,9 +1,10 @@
 // Works out the one order of routines that all the devices agree on.
-part proofs/order, proofs/sorting
+part proofs/agreement, proofs/order, proofs/sorting
 
 import sorted { SortedMap }
 import ./device { Device, Slot, take_turns }
-import ./home { Home, is_live, queues_run_out }
+import ./home { Change, Home, follows_from, is_live, queues_run_out }
+import ./planner { fits_in, goes_between, is_marked }
 import ./routine { Routine, TimedStep, runs_in_sequence }
 
 // Returns the routines that haven't been undone, finished or not, in the order to report. It's none
@@ -219,6 +220,29 @@ spec fn is_respected(ranking: Ranking, devices: [Device]) -> Bool {
 // All the devices agree on which routine comes first.
 pub spec fn devices_agree(home: Home) -> Bool {
   any ranking: Ranking { is_respected(ranking, home.devices) }
+}
+
+// No change makes the devices disagree, as long as a booking comes from the planner.
+pub proof fn still_agree(before: Home, after: Home, change: Change) {
+  require devices_agree(before) and follows_from(before, after, change)
+  require if change is :book(routine) { fits_in(routine.steps, before.devices) }
+  claim devices_agree(after)
+
+  steps = if change is :book(routine) { routine.steps[..] } else { [] }
+  prove only_gains(before.devices, after.devices, before.routines.size, steps) by {
+    slots_carry_over(before, after, change)
+  }
+
+  prove if change is not :book(_) { goes_between(steps, before.devices, []) }
+  prove every ranking: Ranking {
+    every is_ahead: List<Bool> {
+      if is_respected(ranking, before.devices) and goes_between(steps, before.devices, is_ahead) {
+        devices_agree(after)
+      }
+    }
+  } by {
+    rank_between(before, after, steps, ranking, is_ahead)
+  }
 }
 
 // The order has each routine once, apart from the undone ones, which it leaves out.

@@ -4,7 +4,8 @@ import bytes
 import io
 import ./home { Change, Event, Home }
 import ./journal { Damaged, Mark }
-import ./order
+import ./order { devices_agree }
+import ./planner { fits_in }
 
 // The home as of `mark` in the journal.
 pub type Store { pub readonly home: Home, mark: Mark }
@@ -31,6 +32,11 @@ pub fn Store.catch_up(edit self, folder: Path, on_event: fn(Event)) {
 pub type Transaction { pub readonly home: Home, records: List<u8> = [], events: List<Event> = [] }
 
 pub fn Transaction.apply(edit self, change: Change) {
+  proved require if change is :book(routine) { fits_in(routine.steps, @home.devices) }
+  claim if devices_agree(old @home) { devices_agree(@home) } by {
+    order.still_agree(old @home, @home, change)
+  }
+
   @events.append(@home.apply(change))
   bytes.encode_to(change, edit @records)
 }
