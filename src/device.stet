@@ -43,6 +43,13 @@ pub spec fn Device.has_queued(self, slot: Slot) -> Bool {
   any at in @started..@slots.size { @slots[at] == slot }
 }
 
+// This span comes after the versions, and overlaps nothing in the queue.
+pub spec fn Device.has_gap(self, start: Int, end: Int) -> Bool {
+  every at, other in @slots {
+    other.end <= start or (at >= @started and end <= other.start)
+  }
+}
+
 // Returns the routine that is in the middle of a step on this device.
 pub fn Device.holder(self, now: Size) -> Size? {
   latest = try @versions().last()
@@ -52,6 +59,7 @@ pub fn Device.holder(self, now: Size) -> Size? {
 // Puts the slot in a gap of the queue, or returns false if there's no such gap.
 pub fn Device.reserve(edit self, slot: Slot) -> Bool {
   claim @setting == old @setting and @versions() == (old self).versions()
+  claim result == (old self).has_gap(slot.start, slot.end)
   claim @is_down == old @is_down
   claim if result { is_permutation(@slots, old @slots + [slot]) } else { @slots == old @slots }
   claim every other: Slot {

@@ -54,6 +54,7 @@ pub type Home {
   health_changes: Size = 0,
 }
   claim @progress.size == @routines.size and @agenda.is_valid()
+  claim every _, number in @device_numbers { number < @devices.size }
   claim every routine in @routines { runs_in_sequence(routine.steps) }
   // The devices have the steps of the routines that haven't been undone, and nothing else.
   claim steps_have_slots(@devices, @routines, @progress)
@@ -106,8 +107,13 @@ pub fn Home.apply(edit self, change: Change) -> List<Event> {
   claim every event in result { is_on_time(event, @routines) }
   claim if @next_due() is some(time) { time > @now }
 
+  // A change that suits the home is always made.
+  claim before reject(_) { not suits(change, old self) }
+
   // Booked times never move, and an undone routine never comes back.
   claim follows_from(old self, self, change)
+
+  claim if change is :book(_) { @now == old @now }
 
   // Until a device is told to fail, no routine is undone.
   claim if (old self).is_trouble_free() and change is not :set_health(_, :down, _) {
@@ -122,7 +128,7 @@ pub fn Home.apply(edit self, change: Change) -> List<Event> {
     :advance(to) | :run_plan(to) => until = to
   }
 
-  if until < @now { panic("the clock only moves forward") }
+  if until < @now { reject("the clock only moves forward") }
   while @next_due() is some(time) and time <= until {
     invariant follows_from(old self, self, change)
     invariant @now <= until and every event in events { is_on_time(event, @routines) }
@@ -138,6 +144,9 @@ pub fn Home.apply(edit self, change: Change) -> List<Event> {
   events
 }
 
+// Panics on a change that breaks the rule. Commands are proved not to make one.
+fn reject(rule: Str) -> never { panic("a change doesn't suit the home: {rule}") }
+
 fn Home.move_clock(edit self, to: Size) {
   proved require @now <= to and if @next_due() is some(time) { to <= time }
 
@@ -147,7 +156,7 @@ fn Home.move_clock(edit self, to: Size) {
 fn Home.event(self, take what: Happening) -> Event { Event { at: @now, what } }
 
 fn Home.add_device(edit self, name: Str, setting: Str) -> Size {
-  require not @device_numbers.has(name)
+  if @device_numbers.has(name) { reject("each device has its own name") }
 
   number = @devices.size
   @device_numbers[name] = number
@@ -156,9 +165,13 @@ fn Home.add_device(edit self, name: Str, setting: Str) -> Size {
 }
 
 fn Home.book(edit self, routine: Routine) -> Size {
-  require routine.start() >= @now
+  claim before reject(_) { not suits(:book(routine), old self) }
 
-  if not routine.is_in_sequence() { panic("the planner keeps a routine's steps in order") }
+  if routine.start() < @now or not routine.is_in_sequence() {
+    reject("steps are booked in order, from now on")
+  }
+
+  prove if suits(:book(routine), self) { has_gaps_for(@devices, routine.steps) }
   number = @routines.size
   reserve_slots(edit @devices, number, routine.steps)
   @routines.push(routine)
@@ -169,6 +182,8 @@ fn Home.book(edit self, routine: Routine) -> Size {
 }
 
 fn reserve_slots(edit devices: List<Device>, routine: Size, steps: [TimedStep]) {
+  proved require runs_in_sequence(steps)
+  claim before reject(_) { not has_gaps_for(old devices, steps) }
   claim devices.size == old devices.size
   claim every step in steps {
     step.device < devices.size and devices[step.device].has_queued(step.slot(routine))
@@ -183,13 +198,19 @@ fn reserve_slots(edit devices: List<Device>, routine: Size, steps: [TimedStep]) 
     }
   }
 
-  for step in steps {
-    if not devices[step.device].reserve(step.slot(routine)) { panic("the planner only uses gaps") }
+  for at, step in steps {
+    invariant if has_gaps_for(old devices, steps) { has_gaps_for(devices, steps[at..]) }
+
+    if step.device >= devices.size or not devices[step.device].reserve(step.slot(routine)) {
+      reject("steps are booked in gaps")
+    }
   }
 }
 
 fn Home.schedule_health(edit self, device: Size, health: Health, at: Size) {
-  require device < @devices.size and at >= @now
+  if device >= @devices.size or at < @now {
+    reject("only a real device can fail, and not in the past")
+  }
 
   _ = @agenda.put((at, Int(Phase.health), @health_changes), :health(device, health))
   @health_changes += 1
@@ -205,6 +226,8 @@ fn next_work(routine: Routine, number: Size, steps_started: Size) -> (Turn, Due)
 }
 
 fn Home.steps_started(self, routine: Size) -> Size {
+  proved require @progress.get(routine) is some(:running(_))
+
   :running(count) = @progress[routine] else panic("the routine hasn't ended")
   count
 }
@@ -236,11 +259,14 @@ fn Home.start_step(edit self, routine: Size) -> List<Happening> {
   proved require @progress.get(routine) is some(:running(count))
     and @routines[routine].steps.get(count) is some(due)
     and due.start == @now
+  claim revives_none(old @progress, @progress)
+  claim every what in result { is_on_time(Event { at: @now, what }, @routines) }
 
   step = @steps_started(routine)
   device = @routines[routine].steps[step].device
   if @devices[device].is_down { return @abort(routine, device) }
 
+  // No other slot is overdue, so this step's is at the front of the queue.
   prove @devices[device].started < @devices[device].slots.size
     and @devices[device].slots[@devices[device].started]
       == @routines[routine].steps[step].slot(routine)
@@ -253,6 +279,8 @@ fn Home.start_step(edit self, routine: Size) -> List<Happening> {
 }
 
 fn Home.break_down(edit self, device: Size) -> List<Happening> {
+  proved require device < @devices.size
+  claim revives_none(old @progress, @progress)
   claim every what in result { what is not :set(_, _) }
 
   if @devices[device].is_down { return [] }
@@ -264,6 +292,8 @@ fn Home.break_down(edit self, device: Size) -> List<Happening> {
 }
 
 fn Home.repair(edit self, number: Size) -> List<Happening> {
+  proved require number < @devices.size
+
   edit device = @devices[number]
   if not device.is_down { return [] }
 

@@ -73,6 +73,50 @@ pub spec fn Home.is_trouble_free(self) -> Bool {
     and every progress in @progress { progress is not :undone(_, _) }
 }
 
+// The change can be made to this home.
+pub spec fn suits(change: Change, home: Home) -> Bool {
+  match change {
+    :add_device(name, _) => home.find_device(name) is none
+    :book(routine) => routine.start() >= home.now
+      and routine.is_in_sequence()
+      and fits_in(routine.steps, home.devices)
+    :set_health(device, _, at) => device < home.devices.size and at >= home.now
+    :advance(to) | :run_plan(to) => to >= home.now
+  }
+}
+
+pub spec fn is_marked(marks: [Bool], routine: Int) -> Bool { marks.get(routine) else false }
+
+// On every device, the marked routines come first, then the steps, and then the other routines.
+pub spec fn goes_between(steps: [TimedStep], devices: [Device], is_ahead: [Bool]) -> Bool {
+  every device in devices {
+    every a in device.slots {
+      every b in device.slots {
+        if a.start < b.start and is_marked(is_ahead, b.routine) { is_marked(is_ahead, a.routine) }
+      }
+    }
+  }
+    and every step in steps {
+      step.device < devices.size and every slot in devices[step.device].slots {
+        if is_marked(is_ahead, slot.routine) {
+          slot.end <= step.start
+        } else {
+          step.end <= slot.start
+        }
+      }
+    }
+}
+
+pub spec fn fits_in(steps: [TimedStep], devices: [Device]) -> Bool {
+  any is_ahead: List<Bool> { goes_between(steps, devices, is_ahead) }
+}
+
+spec fn has_gaps_for(devices: [Device], steps: [TimedStep]) -> Bool {
+  every step in steps {
+    step.device < devices.size and devices[step.device].has_gap(step.start, step.end)
+  }
+}
+
 pub spec fn follows_from(before: Home, after: Home, change: Change) -> Bool {
   revives_none(before.progress, after.progress)
     and if change is :book(routine) {

@@ -3,8 +3,9 @@ part proofs/agreement, proofs/order, proofs/sorting
 
 import sorted { SortedMap }
 import ./device { Device, Slot, take_turns }
-import ./home { Change, Home, follows_from, is_live, queues_run_out }
-import ./planner { fits_in, goes_between, is_marked }
+import ./home {
+  Change, Home, fits_in, follows_from, goes_between, is_live, is_marked, queues_run_out,
+}
 import ./routine { Routine, TimedStep, runs_in_sequence }
 
 // Returns the routines that haven't been undone, finished or not, in the order to report. It's none

@@ -8,7 +8,7 @@
 part proofs/planner
 
 import ./device { Device, Slot }
-import ./home { slots_are_steps }
+import ./home { fits_in, goes_between, is_marked, slots_are_steps }
 import ./routine { Request, Routine, TimedStep }
 
 pub data PastEndOfClock {}
@@ -78,6 +78,8 @@ pub fn fit(request: Request, devices: [Device], booked: [Routine]) -> Routine {
   // The routine uses gaps only, and has the same routines ahead of it on every device.
   claim if succeeds { fits_in(result.steps, devices) }
 
+  claim if succeeds { result.is_in_sequence() }
+
   // Every step is kept as it was asked for, in order, and none starts early.
   claim if succeeds {
     keeps_steps(request, result.steps) and result.steps.size == request.steps.size
@@ -112,30 +114,4 @@ spec fn keeps_steps(request: Request, steps: [TimedStep]) -> Bool {
       and timed.end - timed.start == request.steps[i].duration
       and timed.start >= if i == 0 { request.not_before } else { steps[i - 1].end }
   }
-}
-
-pub spec fn is_marked(marks: [Bool], routine: Int) -> Bool { marks.get(routine) else false }
-
-// On every device, the marked routines come first, then the steps, and then the other routines.
-pub spec fn goes_between(steps: [TimedStep], devices: [Device], is_ahead: [Bool]) -> Bool {
-  every device in devices {
-    every a in device.slots {
-      every b in device.slots {
-        if a.start < b.start and is_marked(is_ahead, b.routine) { is_marked(is_ahead, a.routine) }
-      }
-    }
-  }
-    and every step in steps {
-      step.device < devices.size and every slot in devices[step.device].slots {
-        if is_marked(is_ahead, slot.routine) {
-          slot.end <= step.start
-        } else {
-          step.end <= slot.start
-        }
-      }
-    }
-}
-
-pub spec fn fits_in(steps: [TimedStep], devices: [Device]) -> Bool {
-  any is_ahead: List<Bool> { goes_between(steps, devices, is_ahead) }
 }

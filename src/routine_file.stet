@@ -17,8 +17,14 @@ pub fn is_word(text: Str) -> Bool {
 type Draft { line_number: Int, name: Text, not_before: Size, steps: List<Step> = [] }
 
 pub fn parse(text: Str, now: Size, find_device: fn(Str) -> Size?) -> List<Request> {
+  claim if succeeds {
+    every request in result { request.not_before >= now }
+  }
+
   var drafts = List<Draft>()
   for index, line in text.trim_prefix("\u{feff}").lines() {
+    invariant every draft in drafts { draft.not_before >= now }
+
     read_line(edit drafts, index + 1, line, now, find_device) catch refusal {
       fail Refusal("line {index + 1}: {refusal.message}")
     }

@@ -2,10 +2,9 @@
 // with its times, so opening a home never plans anything again.
 import bytes
 import io
-import ./home { Change, Event, Home }
+import ./home { Change, Event, Home, suits }
 import ./journal { Damaged, Mark }
 import ./order { devices_agree }
-import ./planner { fits_in }
 
 // The home as of `mark` in the journal.
 pub type Store { pub readonly home: Home, mark: Mark }
@@ -32,7 +31,7 @@ pub fn Store.catch_up(edit self, folder: Path, on_event: fn(Event)) {
 pub type Transaction { pub readonly home: Home, records: List<u8> = [], events: List<Event> = [] }
 
 pub fn Transaction.apply(edit self, change: Change) {
-  proved require if change is :book(routine) { fits_in(routine.steps, @home.devices) }
+  proved require suits(change, @home)
   claim if devices_agree(old @home) { devices_agree(@home) } by {
     order.still_agree(old @home, @home, change)
   }
