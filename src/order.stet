@@ -223,6 +223,13 @@ pub spec fn devices_agree(home: Home) -> Bool {
   any ranking: Ranking { is_respected(ranking, home.devices) }
 }
 
+pub proof fn nothing_to_disagree_on(home: Home) {
+  require home.devices.is_empty()
+  claim devices_agree(home)
+
+  prove is_respected(Ranking { ranks: [], limit: 1 }, home.devices)
+}
+
 // No change makes the devices disagree, as long as a booking comes from the planner.
 pub proof fn still_agree(before: Home, after: Home, change: Change) {
   require devices_agree(before) and follows_from(before, after, change)

@@ -42,3 +42,11 @@ test "a transaction that fails leaves nothing, even in memory" {
   _ = save(edit store, :add_device("tv", "off"))
   expect device_names(store) == ["lamp", "tv"]
 }
+
+test "a committed record that can't be read is damage, and leaves no half-replayed home" {
+  var first = Store(), second = Store()
+  _ = save(edit first, :add_device("lamp", "off"))
+  _ = journal.append("home", first.mark, [0xff])
+  expect second.catch_up("home", _ => {}) fails Damaged {}
+  expect device_names(second).is_empty()
+}
