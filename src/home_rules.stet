@@ -87,24 +87,27 @@ pub spec fn suits(change: Change, home: Home) -> Bool {
 
 pub spec fn is_marked(marks: [Bool], routine: Int) -> Bool { marks.get(routine) else false }
 
-// On every device, the marked routines come first, then the steps, and then the other routines.
-pub spec fn goes_between(steps: [TimedStep], devices: [Device], is_ahead: [Bool]) -> Bool {
+pub spec fn come_first(devices: [Device], marks: [Bool]) -> Bool {
   every device in devices {
     every a in device.slots {
       every b in device.slots {
-        if a.start < b.start and is_marked(is_ahead, b.routine) { is_marked(is_ahead, a.routine) }
+        if a.start < b.start and is_marked(marks, b.routine) { is_marked(marks, a.routine) }
       }
     }
   }
-    and every step in steps {
-      step.device < devices.size and every slot in devices[step.device].slots {
-        if is_marked(is_ahead, slot.routine) {
-          slot.end <= step.start
-        } else {
-          step.end <= slot.start
-        }
+}
+
+// On every device, the marked routines come first, then the steps, and then the other routines.
+pub spec fn goes_between(steps: [TimedStep], devices: [Device], is_ahead: [Bool]) -> Bool {
+  come_first(devices, is_ahead) and every step in steps {
+    step.device < devices.size and every slot in devices[step.device].slots {
+      if is_marked(is_ahead, slot.routine) {
+        slot.end <= step.start
+      } else {
+        step.end <= slot.start
       }
     }
+  }
 }
 
 pub spec fn fits_in(steps: [TimedStep], devices: [Device]) -> Bool {

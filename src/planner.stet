@@ -8,7 +8,7 @@
 part proofs/planner
 
 import ./device { Device, Slot }
-import ./home { fits_in, goes_between, is_marked, slots_are_steps }
+import ./home { come_first, fits_in, goes_between, is_marked, slots_are_steps }
 import ./routine { Request, Routine, TimedStep }
 
 pub data PastEndOfClock {}
@@ -33,10 +33,14 @@ fn Ahead.free_from(self, device: Size) -> Size {
 
 // Lets through each routine that the step can't get in front of. Returns whether there were any.
 fn Ahead.give_way(edit self, step: TimedStep) -> Bool {
-  proved require slots_are_steps(@devices, @booked) and @is_closed() and step.device < @devices.size
+  proved require is_schedule(@devices, @booked) and @is_closed() and step.device < @devices.size
   claim @devices == old @devices and @booked == old @booked
   claim @is_closed() and @ends_in_time(step)
   claim every device, count in @slot_counts { count >= (old @slot_counts)[device] }
+  claim every marks: List<Bool> {
+    if (old self).is_forced(marks, [(step.device, step.end)]) { @is_forced(marks, []) }
+  }
+
   claim result or @slot_counts == old @slot_counts
 
   count_before = @slot_counts[step.device]
@@ -45,6 +49,10 @@ fn Ahead.give_way(edit self, step: TimedStep) -> Bool {
     invariant @devices == old @devices and @booked == old @booked and @counts_only_ahead()
     invariant every other, count in @slot_counts { count >= (old @slot_counts)[other] }
     invariant @will_reach(cutoffs, step)
+    invariant every marks: List<Bool> {
+      if (old self).is_forced(marks, [(step.device, step.end)]) { @is_forced(marks, cutoffs) }
+    }
+
     invariant @slot_counts[step.device] > count_before
       or (@slot_counts == old @slot_counts and every (other, _) in cutoffs { other == step.device })
 
@@ -52,6 +60,12 @@ fn Ahead.give_way(edit self, step: TimedStep) -> Bool {
       invariant @devices == old @devices and @booked == old @booked and @counts_only_ahead()
       invariant every other, count in @slot_counts { count >= (old @slot_counts)[other] }
       invariant @will_reach(cutoffs + [(device, cutoff)], step)
+      invariant every marks: List<Bool> {
+        if (old self).is_forced(marks, [(step.device, step.end)]) {
+          @is_forced(marks, cutoffs) and covers(@devices, marks, device, cutoff)
+        }
+      }
+
       invariant @slot_counts[step.device] > count_before
         or (@slot_counts == old @slot_counts
           and device == step.device
@@ -62,6 +76,16 @@ fn Ahead.give_way(edit self, step: TimedStep) -> Bool {
       @is_ahead[slot.routine] = true
       spec earlier = cutoffs
       for theirs in @booked[slot.routine].steps { cutoffs.push((theirs.device, theirs.end)) }
+      prove cutoffs
+        == earlier + @booked[slot.routine].steps.map(theirs => (theirs.device, theirs.end))
+      prove every marks: List<Bool> {
+        if come_first(@devices, marks) and is_marked(marks, slot.routine) {
+          every theirs in @booked[slot.routine].steps {
+            covers(@devices, marks, theirs.device, theirs.end)
+          }
+        }
+      }
+
       prove every pair in earlier { cutoffs.has(pair) }
       prove every theirs in @booked[slot.routine].steps { cutoffs.has((theirs.device, theirs.end)) }
     }
@@ -73,12 +97,21 @@ fn Ahead.give_way(edit self, step: TimedStep) -> Bool {
 // Gives each step the earliest time at which all the devices still agree on one order. The slots of
 // the `booked` routines don't move.
 pub fn fit(request: Request, devices: [Device], booked: [Routine]) -> Routine {
-  proved require slots_are_steps(devices, booked)
+  proved require is_schedule(devices, booked)
 
   // The routine uses gaps only, and has the same routines ahead of it on every device.
   claim if succeeds { fits_in(result.steps, devices) }
 
   claim if succeeds { result.is_in_sequence() }
+
+  // If there's any way to place the routine, it's placed, and no step could have started sooner.
+  claim every other: List<TimedStep> {
+    every marks: List<Bool> {
+      if is_placement(request, other, devices, marks) {
+        succeeds and is_no_later(result.steps, other)
+      }
+    }
+  }
 
   // Every step is kept as it was asked for, in order, and none starts early.
   claim if succeeds {
@@ -89,10 +122,27 @@ pub fn fit(request: Request, devices: [Device], booked: [Routine]) -> Routine {
   while request.steps.get(steps.size) is some(step) {
     invariant ahead.devices == devices and ahead.booked == booked and ahead.is_closed()
     invariant keeps_steps(request, steps)
+    invariant every other: List<TimedStep> {
+      every marks: List<Bool> {
+        if is_placement(request, other, devices, marks) {
+          ahead.is_forced(marks, []) and is_no_later(steps, other)
+        }
+      }
+    }
+
     invariant every placed in steps { ahead.starts_in_time(placed) and ahead.ends_in_time(placed) }
 
     ready = if steps.last() is some(previous) { previous.end } else { request.not_before }
     start = max(ready, ahead.free_from(step.device))
+    prove every other: List<TimedStep> {
+      every marks: List<Bool> {
+        if is_placement(request, other, devices, marks) {
+          start <= other[steps.size].start
+            and covers(devices, marks, step.device, start + step.duration)
+        }
+      }
+    }
+
     end = Size.of(start + step.duration) else fail PastEndOfClock {}
     timed = TimedStep { device: step.device, setting: step.setting, start, end }
     if not ahead.give_way(timed) {
@@ -114,4 +164,30 @@ spec fn keeps_steps(request: Request, steps: [TimedStep]) -> Bool {
       and timed.end - timed.start == request.steps[i].duration
       and timed.start >= if i == 0 { request.not_before } else { steps[i - 1].end }
   }
+}
+
+// Each slot is a step of a booked routine, and a routine that has one slot has them all.
+spec fn is_schedule(devices: [Device], booked: [Routine]) -> Bool {
+  slots_are_steps(devices, booked) and every device in devices {
+    every slot in device.slots {
+      every step in booked[slot.routine].steps {
+        step.device < devices.size and devices[step.device].slots.has(step.slot(slot.routine))
+      }
+    }
+  }
+}
+
+spec fn is_placement(
+  request: Request,
+  steps: [TimedStep],
+  devices: [Device],
+  is_ahead: [Bool],
+) -> Bool {
+  steps.size == request.steps.size
+    and keeps_steps(request, steps)
+    and goes_between(steps, devices, is_ahead)
+}
+
+spec fn is_no_later(steps: [TimedStep], others: [TimedStep]) -> Bool {
+  steps.size <= others.size and every i, step in steps { step.start <= others[i].start }
 }

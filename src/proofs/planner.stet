@@ -48,3 +48,20 @@ spec fn Ahead.ends_in_time(self, step: TimedStep) -> Bool {
       if at >= @slot_counts[step.device] { step.end <= slot.start }
     }
 }
+
+// The device's slots that start before the cutoff all belong to marked routines.
+spec fn covers(devices: [Device], marks: [Bool], device: Size, cutoff: Int) -> Bool {
+  device < devices.size and every slot in devices[device].slots {
+    if slot.start < cutoff { is_marked(marks, slot.routine) }
+  }
+}
+
+// Another placement, which has the marked routines ahead, has all that are ahead here, and all that
+// the cutoffs will add.
+spec fn Ahead.is_forced(self, marks: [Bool], cutoffs: [(Size, Size)]) -> Bool {
+  come_first(@devices, marks)
+    and every routine, is_ahead in @is_ahead {
+      if is_ahead { is_marked(marks, routine) }
+    }
+    and every pair in cutoffs { covers(@devices, marks, pair.0, pair.1) }
+}
