@@ -27,6 +27,8 @@ fn Ahead.new(devices: [Device], booked: [Routine]) -> Ahead {
 
 // Returns when the routines that are ahead have finished with the device.
 fn Ahead.free_from(self, device: Size) -> Size {
+  proved require @counts_only_ahead() and device < @devices.size
+
   count = @slot_counts[device]
   if count == 0 { 0 } else { @devices[device].slots[count - 1].end }
 }
@@ -41,6 +43,9 @@ fn Ahead.give_way(edit self, step: TimedStep) -> Bool {
     if (old self).is_forced(marks, [(step.device, step.end)]) { @is_forced(marks, []) }
   }
 
+  claim never panics
+  claim terminates
+  claim if result { @slots_behind() < (old self).slots_behind() }
   claim result or @slot_counts == old @slot_counts
 
   count_before = @slot_counts[step.device]
@@ -48,6 +53,10 @@ fn Ahead.give_way(edit self, step: TimedStep) -> Bool {
   while cutoffs.pop() is some((device, cutoff)) {
     invariant @devices == old @devices and @booked == old @booked and @counts_only_ahead()
     invariant every other, count in @slot_counts { count >= (old @slot_counts)[other] }
+    decreases (@slots_behind(), cutoffs.size)
+    invariant every pair in cutoffs { pair.0 < @devices.size }
+    invariant @slots_behind()
+      <= (old self).slots_behind() - (@slot_counts[step.device] - count_before)
     invariant @will_reach(cutoffs, step)
     invariant every marks: List<Bool> {
       if (old self).is_forced(marks, [(step.device, step.end)]) { @is_forced(marks, cutoffs) }
@@ -56,9 +65,16 @@ fn Ahead.give_way(edit self, step: TimedStep) -> Bool {
     invariant @slot_counts[step.device] > count_before
       or (@slot_counts == old @slot_counts and every (other, _) in cutoffs { other == step.device })
 
+    spec behind = @slots_behind()
+    spec waiting = cutoffs.size
     while @devices[device].slots.get(@slot_counts[device]) is some(slot) and slot.start < cutoff {
       invariant @devices == old @devices and @booked == old @booked and @counts_only_ahead()
       invariant every other, count in @slot_counts { count >= (old @slot_counts)[other] }
+      decreases @slots_behind()
+      invariant every pair in cutoffs { pair.0 < @devices.size }
+      invariant @slots_behind()
+        <= (old self).slots_behind() - (@slot_counts[step.device] - count_before)
+      invariant @slots_behind() < behind or (@slots_behind() == behind and cutoffs.size == waiting)
       invariant @will_reach(cutoffs + [(device, cutoff)], step)
       invariant every marks: List<Bool> {
         if (old self).is_forced(marks, [(step.device, step.end)]) {
@@ -98,6 +114,9 @@ fn Ahead.give_way(edit self, step: TimedStep) -> Bool {
 // the `booked` routines don't move.
 pub fn fit(request: Request, devices: [Device], booked: [Routine]) -> Routine {
   proved require is_schedule(devices, booked)
+  proved require every step in request.steps { step.device < devices.size }
+  claim never panics
+  claim terminates
 
   // The routine uses gaps only, and has the same routines ahead of it on every device.
   claim if succeeds { fits_in(result.steps, devices) }
@@ -121,6 +140,7 @@ pub fn fit(request: Request, devices: [Device], booked: [Routine]) -> Routine {
   var ahead = Ahead(devices, booked), steps = List<TimedStep>()
   while request.steps.get(steps.size) is some(step) {
     invariant ahead.devices == devices and ahead.booked == booked and ahead.is_closed()
+    decreases (ahead.slots_behind(), request.steps.size - steps.size)
     invariant keeps_steps(request, steps)
     invariant every other: List<TimedStep> {
       every marks: List<Bool> {

@@ -21,9 +21,15 @@ pub fn parse(text: Str, now: Size, find_device: fn(Str) -> Size?) -> List<Reques
     every request in result { request.not_before >= now }
   }
 
+  claim if succeeds {
+    every request in result { uses_known_devices(request.steps, find_device) }
+  }
+
   var drafts = List<Draft>()
   for index, line in text.trim_prefix("\u{feff}").lines() {
-    invariant every draft in drafts { draft.not_before >= now }
+    invariant every draft in drafts {
+      draft.not_before >= now and uses_known_devices(draft.steps, find_device)
+    }
 
     read_line(edit drafts, index + 1, line, now, find_device) catch refusal {
       fail Refusal("line {index + 1}: {refusal.message}")
@@ -39,6 +45,12 @@ pub fn parse(text: Str, now: Size, find_device: fn(Str) -> Size?) -> List<Reques
   }
 
   requests
+}
+
+spec fn uses_known_devices(steps: [Step], find_device: fn(Str) -> Size?) -> Bool {
+  every step in steps {
+    any name: Text { find_device(name) == step.device }
+  }
 }
 
 fn read_line(

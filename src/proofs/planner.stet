@@ -65,3 +65,10 @@ spec fn Ahead.is_forced(self, marks: [Bool], cutoffs: [(Size, Size)]) -> Bool {
     }
     and every pair in cutoffs { covers(@devices, marks, pair.0, pair.1) }
 }
+
+// The planner ends because this only goes down.
+spec fn Ahead.slots_behind(self) -> Int {
+  claim if @counts_only_ahead() { result >= 0 }
+
+  @devices.sum(device => device.slots.size) - @slot_counts.sum()
+}
