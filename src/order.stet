@@ -104,15 +104,7 @@ fn followers_in_queues(home: Home) -> List<List<Size>> {
 
   var followers = List.filled(home.routines.size, List<Size>())
   for number, device in home.devices {
-    invariant followers.size == home.routines.size
-    invariant every first, list in followers {
-      every second: Size {
-        list.has(second) == leads(home.devices[..number], first, second)
-      }
-    }
-
     for i in 1..device.slots.size {
-      invariant followers.size == home.routines.size
       invariant every first, list in followers {
         every second: Size {
           list.has(second)
@@ -135,9 +127,6 @@ fn count_leaders(followers: [List<Size>]) -> List<Int> {
 
   var counts = List.filled(followers.size, 0)
   for first, list in followers {
-    invariant counts.size == followers.size
-      and every number, count in counts { count == times_listed(followers[..first], number) }
-
     for at, follower in list {
       invariant counts.size == followers.size and every number, count in counts {
         count
@@ -241,6 +230,7 @@ pub proof fn still_agree(before: Home, after: Home, change: Change) {
     slots_carry_over(before, after, change)
   }
 
+  // A change that books nothing is like a booking with no steps.
   prove if change is not :book(_) { goes_between(steps, before.devices, []) }
   prove every ranking: Ranking {
     every is_ahead: List<Bool> {

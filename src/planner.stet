@@ -154,14 +154,6 @@ pub fn fit(request: Request, devices: [Device], booked: [Routine]) -> Routine {
 
     ready = if steps.last() is some(previous) { previous.end } else { request.not_before }
     start = max(ready, ahead.free_from(step.device))
-    prove every other: List<TimedStep> {
-      every marks: List<Bool> {
-        if is_placement(request, other, devices, marks) {
-          start <= other[steps.size].start
-            and covers(devices, marks, step.device, start + step.duration)
-        }
-      }
-    }
 
     end = Size.of(start + step.duration) else fail PastEndOfClock {}
     timed = TimedStep { device: step.device, setting: step.setting, start, end }

@@ -24,7 +24,7 @@ pub fn Routine.end(self) -> Size { @steps[@steps.size - 1].end }
 
 // Each step ends before the next one starts.
 pub fn Routine.is_in_sequence(self) -> Bool {
-  claim result == runs_in_sequence(@steps) by { neighbors_suffice(@steps) }
+  claim result == runs_in_sequence(@steps)
 
   every i in 1..@steps.size { @steps[i - 1].end <= @steps[i].start }
 }
@@ -33,12 +33,4 @@ pub spec fn runs_in_sequence(steps: [TimedStep]) -> Bool {
   every later in 0..steps.size {
     every earlier in 0..later { steps[earlier].end <= steps[later].start }
   }
-}
-
-proof fn neighbors_suffice(steps: [TimedStep]) {
-  claim if every i in 1..steps.size { steps[i - 1].end <= steps[i].start } {
-    runs_in_sequence(steps)
-  }
-
-  if steps.size > 1 { neighbors_suffice(steps[..steps.size - 1]) }
 }

@@ -95,7 +95,6 @@ pub fn Transaction.apply(edit self, change: Change) {
     order.still_agree(before, @home, change)
   }
 
-  prove identical(applied(before, change), some(@home))
   proof one_record(before, change, @home)
   proof replays_join(@opened, earlier, before, bytes.written(change), @home)
 }

@@ -56,9 +56,6 @@ proof fn rank_between(
   ranks =
     range_list(0, new_routine + 1).map(routine => new_rank(ranking, is_ahead, new_routine, routine))
   next = Ranking { ranks, limit: 2 * ranking.limit + 1 }
-  prove every routine in 0..=new_routine {
-    next.of(routine) == new_rank(ranking, is_ahead, new_routine, routine)
-  }
 
   prove is_respected(next, after.devices)
 }

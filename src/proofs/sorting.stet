@@ -99,7 +99,6 @@ proof fn sorting_works(home: Home, order: [Size]) {
     nobody_is_left_out(home, order, ranking, ranking.limit)
   }
 
-  prove is_complete(home, order)
   prove every number, device in home.devices {
     device.slots == slots_in_order(number, home.routines, order)
   } by {
@@ -118,31 +117,11 @@ proof fn nobody_is_left_out(home: Home, order: [Size], ranking: Ranking, rank: I
   require is_sorted_out(home, order) and is_respected(ranking, home.devices)
   claim lists_all_below(home, order, ranking, rank)
 
-  if rank > 0 {
-    nobody_is_left_out(home, order, ranking, rank - 1)
-    prove every first: Size {
-      every second: Size {
-        if leads(home.devices, first, second) {
-          is_live(home.progress, first) and ranking.of(first) < ranking.of(second)
-        }
-      }
-    }
-  }
+  if rank > 0 { nobody_is_left_out(home, order, ranking, rank - 1) }
 }
 
 spec fn place(order: [Size], routine: Size) -> Int {
   order.find_where(listed => listed == routine) else order.size
-}
-
-spec fn has_no_repeats(order: [Size]) -> Bool {
-  every later in 0..order.size {
-    every earlier in 0..later { order[earlier] != order[later] }
-  }
-}
-
-proof fn counted_once(order: [Size]) {
-  require every number in order { order.count(listed => listed == number) <= 1 }
-  claim has_no_repeats(order)
 }
 
 proof fn places_rise(slots: [Slot], order: [Size]) {
@@ -179,7 +158,6 @@ proof fn device_follows(home: Home, order: [Size], number: Size) {
   claim home.devices[number].slots == slots_in_order(number, home.routines, order)
 
   slots = home.devices[number].slots
-  counted_once(order)
   prove every slot in slots { order.has(slot.routine) }
   prove every i in 1..slots.size {
     slots[i - 1].routine == slots[i].routine
@@ -237,8 +215,5 @@ proof fn same_slots(a: [Slot], b: [Slot]) {
   require every slot in b { a.has(slot) }
   claim a == b
 
-  if a.size > 0 {
-    prove b.size > 0 and a[a.size - 1] == b[b.size - 1]
-    same_slots(a[..a.size - 1], b[..b.size - 1])
-  }
+  if a.size > 0 { same_slots(a[..a.size - 1], b[..b.size - 1]) }
 }

@@ -10,8 +10,6 @@ proof fn no_records(home: Home) {
 proof fn nothing_happens(start: Home, records: [u8], end: Home) {
   require records.size == 0 and replays_to(start, records, end)
   claim identical(start, end)
-
-  prove every change: Change { bytes.written(change).size > 0 }
 }
 
 // The records start with this change's, and the rest of them do the rest of the replay.
@@ -34,13 +32,6 @@ proof fn first_record(start: Home, records: [u8], end: Home) {
     }
   } by {
     prove changes.list.size > 0 and changes.list == [changes.list[0]] + changes.list[1..]
-    prove applied(start, changes.list[0]) is some(next)
-      and is_log(
-        next,
-        records[bytes.written(changes.list[0]).size..],
-        end,
-        Changes { list: changes.list[1..] }.list,
-      )
   }
 }
 
@@ -74,6 +65,5 @@ pub proof fn replays_join(start: Home, first: [u8], middle: Home, second: [u8], 
     }
   } by {
     changes_join(start, a.list, middle, b.list, end)
-    prove is_log(start, first + second, end, Changes { list: a.list + b.list }.list)
   }
 }
