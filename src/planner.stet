@@ -7,7 +7,7 @@
 // a routine only goes ahead when it must, every step gets the earliest time that it could have.
 part proofs/planner
 
-import ./device { Device, Slot }
+import ./device { Device }
 import ./home { come_first, fits_in, goes_between, is_marked, slots_are_steps }
 import ./routine { Request, Routine, TimedStep }
 
@@ -33,77 +33,47 @@ fn Ahead.free_from(self, device: Size) -> Size {
   if count == 0 { 0 } else { @devices[device].slots[count - 1].end }
 }
 
+// Counts the device's next slot. If its routine wasn't ahead yet, all of its steps become cutoffs.
+fn Ahead.count_slot(edit self, device: Size, routine: Size, edit cutoffs: List<(Size, Size)>) {
+  proved require @counts_only_ahead() and device < @devices.size and routine < @booked.size
+  claim @has_counted(old self, device, routine, old cutoffs, cutoffs)
+
+  @slot_counts[device] += 1
+  if @is_ahead[routine] { return }
+  @is_ahead[routine] = true
+  for theirs in @booked[routine].steps { cutoffs.push((theirs.device, theirs.end)) }
+}
+
 // Lets through each routine that the step can't get in front of. Returns whether there were any.
 fn Ahead.give_way(edit self, step: TimedStep) -> Bool {
   proved require is_schedule(@devices, @booked) and @is_closed() and step.device < @devices.size
-  claim @devices == old @devices and @booked == old @booked
-  claim @is_closed() and @ends_in_time(step)
-  claim every device, count in @slot_counts { count >= (old @slot_counts)[device] }
-  claim every marks: List<Bool> {
-    if (old self).is_forced(marks, [(step.device, step.end)]) { @is_forced(marks, []) }
-  }
-
   claim never panics
   claim terminates
-  claim if result { @slots_behind() < (old self).slots_behind() }
-  claim result or @slot_counts == old @slot_counts
+  claim @has_grown_from(old self, step) and @is_closed() and @ends_in_time(step)
+  claim @adds_only_forced(old self, step, [])
+  claim if result {
+    @slots_behind() < (old self).slots_behind()
+  } else {
+    @slot_counts == old @slot_counts
+  }
 
   count_before = @slot_counts[step.device]
   var cutoffs: List<(Size, Size)> = [(step.device, step.end)]
   while cutoffs.pop() is some((device, cutoff)) {
-    invariant @devices == old @devices and @booked == old @booked and @counts_only_ahead()
-    invariant every other, count in @slot_counts { count >= (old @slot_counts)[other] }
+    invariant @is_giving_way(old self, step, cutoffs)
     decreases (@slots_behind(), cutoffs.size)
-    invariant every pair in cutoffs { pair.0 < @devices.size }
-    invariant @slots_behind()
-      <= (old self).slots_behind() - (@slot_counts[step.device] - count_before)
-    invariant @will_reach(cutoffs, step)
-    invariant every marks: List<Bool> {
-      if (old self).is_forced(marks, [(step.device, step.end)]) { @is_forced(marks, cutoffs) }
-    }
-
-    invariant @slot_counts[step.device] > count_before
-      or (@slot_counts == old @slot_counts and every (other, _) in cutoffs { other == step.device })
 
     spec behind = @slots_behind()
     spec waiting = cutoffs.size
     while @devices[device].slots.get(@slot_counts[device]) is some(slot) and slot.start < cutoff {
-      invariant @devices == old @devices and @booked == old @booked and @counts_only_ahead()
-      invariant every other, count in @slot_counts { count >= (old @slot_counts)[other] }
-      decreases @slots_behind()
-      invariant every pair in cutoffs { pair.0 < @devices.size }
-      invariant @slots_behind()
-        <= (old self).slots_behind() - (@slot_counts[step.device] - count_before)
+      invariant @is_giving_way(old self, step, [(device, cutoff)] + cutoffs)
       invariant @slots_behind() < behind or (@slots_behind() == behind and cutoffs.size == waiting)
-      invariant @will_reach(cutoffs + [(device, cutoff)], step)
-      invariant every marks: List<Bool> {
-        if (old self).is_forced(marks, [(step.device, step.end)]) {
-          @is_forced(marks, cutoffs) and covers(@devices, marks, device, cutoff)
-        }
-      }
+      decreases @slots_behind()
 
-      invariant @slot_counts[step.device] > count_before
-        or (@slot_counts == old @slot_counts
-          and device == step.device
-          and every (other, _) in cutoffs { other == step.device })
-
-      @slot_counts[device] += 1
-      if @is_ahead[slot.routine] { continue }
-      @is_ahead[slot.routine] = true
+      spec before = self
       spec earlier = cutoffs
-      for theirs in @booked[slot.routine].steps { cutoffs.push((theirs.device, theirs.end)) }
-      prove cutoffs
-        == earlier + @booked[slot.routine].steps.map(theirs => (theirs.device, theirs.end))
-      prove every marks: List<Bool> {
-        if come_first(@devices, marks) and is_marked(marks, slot.routine) {
-          every theirs in @booked[slot.routine].steps {
-            covers(@devices, marks, theirs.device, theirs.end)
-          }
-        }
-      }
-
-      prove every pair in earlier { cutoffs.has(pair) }
-      prove every theirs in @booked[slot.routine].steps { cutoffs.has((theirs.device, theirs.end)) }
+      @count_slot(device, slot.routine, edit cutoffs)
+      proof passes_slot(old self, before, self, step, (device, cutoff), earlier, cutoffs)
     }
   }
 
@@ -119,9 +89,7 @@ pub fn fit(request: Request, devices: [Device], booked: [Routine]) -> Routine {
   claim terminates
 
   // The routine uses gaps only, and has the same routines ahead of it on every device.
-  claim if succeeds { fits_in(result.steps, devices) }
-
-  claim if succeeds { result.is_in_sequence() }
+  claim if succeeds { fits_in(result.steps, devices) and result.is_in_sequence() }
 
   // If there's any way to place the routine, it's placed, and no step could have started sooner.
   claim every other: List<TimedStep> {
@@ -140,7 +108,6 @@ pub fn fit(request: Request, devices: [Device], booked: [Routine]) -> Routine {
   var ahead = Ahead(devices, booked), steps = List<TimedStep>()
   while request.steps.get(steps.size) is some(step) {
     invariant ahead.devices == devices and ahead.booked == booked and ahead.is_closed()
-    decreases (ahead.slots_behind(), request.steps.size - steps.size)
     invariant keeps_steps(request, steps)
     invariant every other: List<TimedStep> {
       every marks: List<Bool> {
@@ -151,10 +118,10 @@ pub fn fit(request: Request, devices: [Device], booked: [Routine]) -> Routine {
     }
 
     invariant every placed in steps { ahead.starts_in_time(placed) and ahead.ends_in_time(placed) }
+    decreases (ahead.slots_behind(), request.steps.size - steps.size)
 
     ready = if steps.last() is some(previous) { previous.end } else { request.not_before }
     start = max(ready, ahead.free_from(step.device))
-
     end = Size.of(start + step.duration) else fail PastEndOfClock {}
     timed = TimedStep { device: step.device, setting: step.setting, start, end }
     if not ahead.give_way(timed) {

@@ -72,3 +72,103 @@ spec fn Ahead.slots_behind(self) -> Int {
 
   @devices.sum(device => device.slots.size) - @slot_counts.sum()
 }
+
+// Slots have only been counted, and none at all unless one on the step's own device was.
+spec fn Ahead.has_grown_from(self, start: Ahead, step: TimedStep) -> Bool {
+  @devices == start.devices
+    and @booked == start.booked
+    and @counts_only_ahead()
+    and start.counts_only_ahead()
+    and step.device < @devices.size
+    and every device, count in @slot_counts { count >= start.slot_counts[device] }
+    and if @slot_counts[step.device] > start.slot_counts[step.device] {
+      @slots_behind() < start.slots_behind()
+    } else {
+      @slot_counts == start.slot_counts
+    }
+}
+
+// A routine only goes ahead if it would in any placement whose step ends no sooner than this one.
+spec fn Ahead.adds_only_forced(
+  self,
+  start: Ahead,
+  step: TimedStep,
+  cutoffs: [(Size, Size)],
+) -> Bool {
+  every marks: List<Bool> {
+    if start.is_forced(marks, [(step.device, step.end)]) { @is_forced(marks, cutoffs) }
+  }
+}
+
+spec fn Ahead.is_giving_way(self, start: Ahead, step: TimedStep, cutoffs: [(Size, Size)]) -> Bool {
+  @has_grown_from(start, step)
+    and @will_reach(cutoffs, step)
+    and @adds_only_forced(start, step, cutoffs)
+    and every pair in cutoffs {
+      pair.0 < @devices.size
+        and (pair.0 == step.device or @slot_counts[step.device] > start.slot_counts[step.device])
+    }
+}
+
+spec fn Ahead.has_counted(
+  self,
+  before: Ahead,
+  device: Size,
+  routine: Size,
+  earlier: [(Size, Size)],
+  cutoffs: [(Size, Size)],
+) -> Bool {
+  @devices == before.devices
+    and @booked == before.booked
+    and device < before.slot_counts.size
+    and routine < before.is_ahead.size == @booked.size
+    and @slot_counts == before.slot_counts.with_item_at(device, before.slot_counts[device] + 1)
+    and @is_ahead == before.is_ahead.with_item_at(routine, true)
+    and cutoffs
+      == if before.is_ahead[routine] {
+        earlier
+      } else {
+        earlier + @booked[routine].steps.map(theirs => (theirs.device, theirs.end))
+      }
+}
+
+// Counting a slot that starts before the current cutoff keeps all of that true.
+proof fn passes_slot(
+  start: Ahead,
+  before: Ahead,
+  after: Ahead,
+  step: TimedStep,
+  current: (Size, Size),
+  earlier: [(Size, Size)],
+  cutoffs: [(Size, Size)],
+) {
+  require is_schedule(before.devices, before.booked)
+    and before.is_giving_way(start, step, [current] + earlier)
+  require current.0 < before.devices.size
+
+  spec count = before.slot_counts[current.0]
+
+  require before.devices[current.0].slots.get(count) is some(slot)
+    and slot.start < current.1
+    and after.has_counted(before, current.0, slot.routine, earlier, cutoffs)
+
+  claim after.is_giving_way(start, step, [current] + cutoffs)
+
+  routine = before.devices[current.0].slots[count].routine
+  steps = before.booked[routine].steps
+  prove ([current] + earlier)[0] == current
+  prove after.has_grown_from(start, step)
+  prove every pair in [current] + earlier { ([current] + cutoffs).has(pair) }
+  prove before.is_ahead[routine]
+    or every theirs in steps { ([current] + cutoffs).has((theirs.device, theirs.end)) }
+  prove after.will_reach([current] + cutoffs, step)
+
+  // In any placement that has this routine ahead, so is each one that it follows.
+  prove every marks: List<Bool> {
+    if come_first(before.devices, marks) and is_marked(marks, routine) {
+      every theirs in steps { covers(before.devices, marks, theirs.device, theirs.end) }
+    }
+  }
+
+  prove after.adds_only_forced(start, step, [current] + cutoffs)
+}
