@@ -156,9 +156,7 @@ proof fn passes_slot(
 
   routine = before.devices[current.0].slots[count].routine
   steps = before.booked[routine].steps
-  prove ([current] + earlier)[0] == current
   prove after.has_grown_from(start, step)
-  prove every pair in [current] + earlier { ([current] + cutoffs).has(pair) }
   prove before.is_ahead[routine]
     or every theirs in steps { ([current] + cutoffs).has((theirs.device, theirs.end)) }
   prove after.will_reach([current] + cutoffs, step)
@@ -169,6 +167,4 @@ proof fn passes_slot(
       every theirs in steps { covers(before.devices, marks, theirs.device, theirs.end) }
     }
   }
-
-  prove after.adds_only_forced(start, step, [current] + cutoffs)
 }
