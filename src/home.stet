@@ -256,9 +256,9 @@ fn Home.carry_out_next(edit self) -> List<Happening> {
 }
 
 fn Home.start_step(edit self, routine: Size) -> List<Happening> {
-  proved require @progress.get(routine) is some(:running(count))
-    and @routines[routine].steps.get(count) is some(due)
-    and due.start == @now
+  proved require @agenda.first() is some(entry)
+    and entry.key.0 == @now
+    and entry.value == :step(routine)
   claim revives_none(old @progress, @progress)
   claim every what in result { is_on_time(Event { at: @now, what }, @routines) }
 
@@ -272,7 +272,7 @@ fn Home.start_step(edit self, routine: Size) -> List<Happening> {
       == @routines[routine].steps[step].slot(routine)
   @devices[device].start_next()
   @progress[routine] = :running(step + 1)
-  _ = @agenda.remove(next_work(@routines[routine], routine, step).0)
+  _ = @agenda.pop_first()
   (turn, due) = next_work(@routines[routine], routine, step + 1)
   _ = @agenda.put(turn, due)
   [:set(routine, step)]
