@@ -16,6 +16,7 @@
 5. An undone routine leaves nothing behind on a working device.
 6. A kill or a power cut loses nothing that a command has confirmed, and the plan goes on from
    there, with no step skipped or done twice.
+7. A saved home's past never changes. A later release gives it the same history and settings.
 
 ## Other rules
 - Routines are booked first come, first served, and a file's from top to bottom. Each gets the

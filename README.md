@@ -71,21 +71,50 @@ one, so a single file of 10,000 takes 3 s, and those ten years in one file take 
 
 ## What's proved, checked and tested
 
-Proved:
-- No two routines' slots on a device ever overlap.
-- Undoing a routine never changes a device whose latest version is another routine's. It removes
-  all of the undone routine's versions and slots from its devices, and a working device always shows
-  the latest version that's left.
-- The planner keeps a routine's steps, with their order and lengths, and starts none early.
+Proved, of every home:
+- No two routines hold one device at the same moment. A device's slots never overlap, and they are
+  exactly the steps on it of the routines that haven't been undone.
+- A step starts its own routine's slot, at its booked time, and a change leaves nothing waiting that
+  is due. Booked times never move. Once the plan has run out, so has every queue, and each routine
+  is done or undone.
+- Until a device is told to fail, no routine is undone. An undo only begins for a device that is
+  down while the routine has a step on it.
+- Undoing a routine never changes a device whose latest version is another routine's. No device
+  keeps a version or a slot of an undone routine, and a working device always shows the latest
+  version that's left.
 
-Checked before every save:
-- All the devices follow one order, which has each routine once unless it was undone. It's proved
-  that if this check passes, a working device whose queue has run out shows what running the
-  routines one at a time in that order would leave.
+Proved, of the planner and the order:
+- The planner keeps a routine's steps, with their order and lengths, and starts none early. It uses
+  only gaps, with the same routines ahead on every device, and no such placement starts any step
+  sooner. It always ends, never panics, and only refuses a routine that has no such placement before
+  the end of the clock.
+- The devices of a new home agree on which routine comes first, and no command makes them disagree.
+  The home accepts every change that a command makes, including each booking from the planner.
+- If the devices agree, an order is found. Every device follows it, and it has each routine once
+  unless it was undone. When the plan has run out, a working device shows what running the routines
+  one at a time in that order would leave.
+
+Proved, of what's saved:
+- Nothing is saved until an order has been found, for just the home that the new records replay to
+  from the latest one read. Replaying those records gives that same home, and so does replaying
+  several transactions' records together.
+- That search still runs before every save. It can only fail, with a panic, for a home whose devices
+  already disagreed when it was opened.
+
+Where the proofs stop:
+- They take the journal's bytes as given. That it gives back what was committed, and that the lock
+  keeps other writers out between the read and the save, is only tested.
+- They're about replaying with today's rules, so they wouldn't notice a change that gave an old
+  journal a different past. A test opens the home in test/old_home for that.
+- Apart from the planner's, they're about calls that return, and don't rule out every panic.
+- A change that's read from the journal is checked as it's replayed, and one that doesn't suit the
+  home panics.
 
 Only tested:
-- Against a slow model: that the planner always passes that check and finds the earliest times,
-  that steps start at their booked times, and that a failure undoes the right routines.
+- Against a slow model, both in memory and through the real command and its saved files: that a
+  failure undoes every routine that it should, what an undo reports, what happens first within one
+  moment, where the clock stops, and the history.
 - On a simulated machine: kills, power cuts, failing disks, damaged files and commands that run at
   once. A script also kills the real program.
-- Reading routines and times, and all that's printed.
+- Reading routines and times, that `submit` books each routine in its file, which routine is listed
+  first when several could be, and all that's printed.

@@ -1,5 +1,6 @@
 // The engine's whole state, and the changes that can be made to it. The same changes always give
-// the same home, so replaying them brings back the plan, the versions and the clock.
+// the same home, so replaying them brings back the plan, the versions and the clock. Saved homes
+// rely on that, so what an existing kind of Change does must stay as it is.
 part home_rules
 
 import bytes { Bytes }
@@ -112,7 +113,6 @@ pub fn Home.apply(edit self, change: Change) -> List<Event> {
 
   // Booked times never move, and an undone routine never comes back.
   claim follows_from(old self, self, change)
-
   claim if change is :book(_) { @now == old @now }
 
   // Until a device is told to fail, no routine is undone.
