@@ -1,6 +1,7 @@
 // These tests run the real command on a simulated machine.
 import server/scenarios {
-  CommandResult, check_all_or_nothing, check_concurrent, run_command, start_command, wait,
+  CommandResult, check_all_or_nothing, check_concurrent, power_loss, run_command, set_disk_fault,
+  start_command, wait,
 }
 
 const evening: Str = embed "../examples/evening.routines"
@@ -238,6 +239,19 @@ test "whatever fails while the plan plays, the next run finishes it" with scenar
     _ = lines_of("run")
     expect run_command("home history") == run_command("twin history")
     expect run_command("home status") == run_command("twin status")
+  })
+}
+
+test "a booking that the history shows after a file error outlasts a power cut" with scenarios {
+  with_evening(() => {
+    set_disk_fault(:error_after(2))  // Only the last sync of the commit fails.
+    expect run_command("home submit evening").exit_code == 3
+    set_disk_fault(:ok)
+
+    shown = lines_of("history")
+    expect shown.any(line => line.contains("movie#6 is booked"))
+    power_loss()
+    expect lines_of("history") == shown
   })
 }
 
