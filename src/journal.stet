@@ -17,6 +17,11 @@ pub data Damaged {}
 // Returns the bytes that were committed after `since`, and the mark where they end. It needs no
 // lock, since committed bytes never change. A folder with no log reads as an empty one.
 pub fn read_since(folder: Path, since: Mark) -> (List<u8>, Mark) {
+  // Nothing new is passed on that a power cut could still take back.
+  claim if succeeds and result.1 != since {
+    after read_mark(_) returned _ { io.sync returned _ }
+  }
+
   mark = read_mark(folder)
   if mark == since { return ([], mark) }
   if mark.size <= since.size { fail Damaged {} }

@@ -1,4 +1,5 @@
 // These tests run the real command on a simulated machine.
+import sim
 import server/scenarios {
   CommandResult, check_all_or_nothing, check_concurrent, power_loss, run_command, set_disk_fault,
   start_command, wait,
@@ -252,6 +253,30 @@ test "a booking that the history shows after a file error outlasts a power cut" 
     expect shown.any(line => line.contains("movie#6 is booked"))
     power_loss()
     expect lines_of("history") == shown
+  })
+}
+
+test "wherever a writer is killed, a power cut takes back nothing that was said afterward"
+    with scenarios {
+  set_time_limit(120s)
+  with_evening(() => {
+    _ = lines_of("run --until 20:47")
+    (writer, operation) = (each(Writer.all), each(1..=40))
+    (_, kill) = sim.pause_at_file_operation(
+      operation,
+      1m,
+      () => run_command(writer.arguments),
+      caller => sim.kill(caller),
+    )
+
+    if operation == 40 { expect kill is none }  // So no operation was left out.
+
+    // The last of these is refused, with a message that tells the time.
+    question = each(reads + ["home run --until 'day 1 00:00'"])
+    answer = run_command(question)
+    expect answer.exit_code == if reads.has(question) { 0 } else { 1 }
+    power_loss()
+    expect run_command(question) == answer
   })
 }
 
