@@ -14,8 +14,8 @@
 3. With no failures, my devices end up as if the routines had run one at a time in that order.
 4. Undoing a routine never overwrites a later routine's setting.
 5. An undone routine leaves nothing behind on a working device.
-6. A kill or a power cut loses nothing that a command has confirmed, and the plan goes on from
-   there, with no step skipped or done twice.
+6. A kill or a power cut loses nothing that a command has confirmed or shown, and the plan goes on
+   from there, with no step skipped or done twice.
 7. A saved home's past never changes. A later release gives it the same history and settings.
 
 ## Other rules
@@ -34,3 +34,4 @@
 - `run` without `--until` goes through scheduled failures and repairs too, and stops the clock at
   the last thing that was due.
 - A damaged home is refused by every command, and is never repaired or overwritten.
+- A command that only looks syncs the home's folder first, and exits with 3 if that fails.

@@ -29,6 +29,9 @@ pub fn read_since(folder: Path, since: Mark) -> (List<u8>, Mark) {
   file = io.open("{folder}/journal") catch io.Error { reason: :missing, .. } { fail Damaged {} }
   added = file.read_exact(since.size, mark.size - since.size) else fail Damaged {}
   if crc.crc64(since.checksum, added) != mark.checksum { fail Damaged {} }
+
+  // The writer may not have synced the folder since it replaced `commit`, and may never do so.
+  io.sync(folder)
   (added, mark)
 }
 

@@ -245,7 +245,7 @@ test "whatever fails while the plan plays, the next run finishes it" with scenar
 
 test "a booking that the history shows after a file error outlasts a power cut" with scenarios {
   with_evening(() => {
-    set_disk_fault(:error_after(2))  // Only the last sync of the commit fails.
+    set_disk_fault(:error_after(3))  // Only the last sync of the commit fails.
     expect run_command("home submit evening").exit_code == 3
     set_disk_fault(:ok)
 
