@@ -200,6 +200,13 @@ test "a slow run stops when another run overtakes it" with scenarios {
   })
 }
 
+test "a minute at speed 1 takes a minute, even on a slow disk" with scenarios {
+  with_evening(() => {
+    set_disk_fault(:slow(100ms))
+    expect start_command("home run --speed 1 --until +1m").wait_for_exit(61s) == 0
+  })
+}
+
 table Writer | arguments: Str {
   add        | "home add fan=off kettle=off"
   submit     | "home submit evening"
