@@ -207,6 +207,20 @@ test "a minute at speed 1 takes a minute, even on a slow disk" with scenarios {
   })
 }
 
+type Speed = Int where 1 <= it <= 86_400
+type PlayingSeconds = Int where 1 <= it <= 60
+type SyncMs = Int where 0 <= it <= 200  // So a save takes less than a second.
+
+test "a run keeps to its speed" (speed: Speed, seconds: PlayingSeconds, sync: SyncMs)
+    with scenarios {
+  with_evening(() => {
+    set_disk_fault(:slow(1ms * sync))
+    began = Clock.monotonic()
+    _ = lines_of("run --speed {speed} --until +{speed * seconds}s")
+    expect (Clock.monotonic() - began).seconds() == seconds
+  })
+}
+
 table Writer | arguments: Str {
   add        | "home add fan=off kettle=off"
   submit     | "home submit evening"
