@@ -33,5 +33,6 @@
 - Submitting a routine again books it again, under a new number.
 - `run` without `--until` goes through scheduled failures and repairs too, and stops the clock at
   the last thing that was due.
+- A run with `--speed` that's held up for over a second goes on at that speed, and doesn't catch up.
 - A damaged home is refused by every command, and is never repaired or overwritten.
 - A command that only looks syncs the home's folder first, and exits with 3 if that fails.

@@ -95,13 +95,19 @@ fn set_health(folder: Path, device: Str, health: Health, when: When) {
   )
 }
 
+// However slow a save is, the lock is then left free for this long, so that others get a turn.
+const min_rest = 100ms
+
 // Each second is a transaction of its own, so other commands can get in between them, and a kill
 // loses none that was printed.
 fn play(folder: Path, until: Text?, speed: Seconds) {
   var store = open(folder, _ => {})
   stop = commands.stop_time(store.home, until)
-  while not commands.has_reached(store.home, stop) and tasks.sleep(1s) is :woke {
+  var tick = Clock.monotonic() + 1s
+  while not commands.has_reached(store.home, stop)
+      and tasks.sleep(tick - Clock.monotonic()) is :woke {
     commit(edit store, folder, (edit transaction) => commands.run(edit transaction, stop, speed))
+    tick = max(tick + 1s, Clock.monotonic() + min_rest)
   }
 }
 

@@ -221,6 +221,26 @@ test "a run keeps to its speed" (speed: Speed, seconds: PlayingSeconds, sync: Sy
   })
 }
 
+test "a run that was held up doesn't race to make up the time" with scenarios {
+  with_evening(() => {
+    process = start_command("home run --speed 1 --until +20s")
+    wait(1500ms)
+    scenarios.main_host().pause(1m)
+    expect process.wait_for_exit(75s) is none
+    expect process.wait_for_exit(5s) == 0
+  })
+}
+
+test "another command gets its turn while a run can't keep up" with scenarios {
+  with_evening(() => {
+    set_disk_fault(:slow(500ms))
+    process = start_command("home run --speed 1 --until +1m")
+    wait(2s)
+    expect start_command("home fail tv").wait_for_exit(6s) == 0
+    expect process.wait_for_exit(2m) == 0
+  })
+}
+
 table Writer | arguments: Str {
   add        | "home add fan=off kettle=off"
   submit     | "home submit evening"
