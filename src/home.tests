@@ -1,3 +1,4 @@
+import tasks
 import ./fixtures { lamp, plug, settings, small_home, submit, tv }
 
 test "a step that can start now does, and the rest wait for the clock" {
@@ -66,4 +67,36 @@ test "an undone routine's slots are free for a new one" {
   _ = home.apply(:set_health(tv, :down, 0))
   _ = submit(edit home, "bed", [(lamp, 50)])
   expect home.routines[1].start() == 0
+}
+
+// Books a routine that has each of the devices for a second, and runs the plan out. Opening a home
+// does just this for each routine in its journal.
+fn replay_routine(edit home: Home, devices: [Size]) {
+  steps = List.filled_by(devices.size, i => TimedStep {
+    device: devices[i],
+    setting: "on",
+    start: home.now + i,
+    end: home.now + i + 1,
+  })
+
+  _ = home.apply(:book(Routine { name: "daily", steps }))
+  _ = home.apply(:advance(home.now + devices.size))
+}
+
+// Allows each routine a few times the work that one takes in a new home. A test counts work and
+// doesn't time it, so this is the same on every machine.
+fn expect_linear_work(routines: Int, replay: fn()) {
+  tasks.isolated(limits: tasks.Limits { cpu: :total(5us * routines) }, () => replay())
+}
+
+test "ten years with a broken tv replay quickly" {
+  expect_linear_work(36_500, () => {
+    var home = small_home()
+    _ = home.apply(:set_health(tv, :down, 0))
+    for number in 0..36_500 {
+      replay_routine(edit home, [lamp, if number % 10 == 0 { tv } else { plug }])
+    }
+
+    expect home.progress.count(progress => progress is :undone(_, _)) == 3650
+  })
 }
