@@ -1,5 +1,5 @@
 import tasks
-import ./fixtures { lamp, plug, settings, small_home, submit, tv }
+import ./fixtures { fan, lamp, plug, settings, small_home, submit, tv }
 
 test "a step that can start now does, and the rest wait for the clock" {
   var home = small_home()
@@ -98,5 +98,32 @@ test "ten years with a broken tv replay quickly" {
     }
 
     expect home.progress.count(progress => progress is :undone(_, _)) == 3650
+  })
+}
+
+type DeviceNumber = Int where 0 <= it <= 3
+type Visits = List<DeviceNumber> where 1 <= it.size <= 4
+
+// A routine, and the seconds after its start at which a device fails. It's repaired afterward.
+data Habit { devices: Visits, failure: (DeviceNumber, Delay)? }
+type Delay = Int where 0 <= it <= 4
+type Day = List<Habit> where 1 <= it.size <= 3
+
+test "whatever happens each day, a long past doesn't make it slower to replay" (day: Day) {
+  expect_linear_work(3650 * (day.size + 1), () => {
+    var home = small_home()
+    for _ in 0..3650 {
+      replay_routine(edit home, [lamp, plug, tv, fan])
+      for habit in day {
+        if habit.failure is some((device, delay)) {
+          _ = home.apply(:set_health(device, :down, home.now + delay))
+        }
+
+        replay_routine(edit home, habit.devices.map(device => Size(device)))
+        if habit.failure is some((device, _)) { _ = home.apply(:set_health(device, :up, home.now)) }
+      }
+    }
+
+    expect home.progress.all(progress => progress is not :running(_))
   })
 }
