@@ -89,7 +89,12 @@ pub fn Device.start_next(edit self) {
 }
 
 // Drops the routine's versions and queued slots, and goes back to the latest version that's left.
-pub fn Device.undo(edit self, routine: Size) {
+// They all lie between `start` and `end`, so the rest of the device's past isn't looked at.
+pub fn Device.undo(edit self, routine: Size, start: Size, end: Size) {
+  proved require every slot in @slots {
+    if slot.routine == routine { start <= slot.start < end }
+  }
+
   // The routine's slots all go, and nobody else's do.
   claim @slots == (old @slots).filter(slot => slot.routine != routine)
   claim @versions() == (old self).versions().filter(slot => slot.routine != routine)
@@ -106,9 +111,30 @@ pub fn Device.undo(edit self, routine: Size) {
   claim @is_down == old @is_down and @initial == old @initial
   claim if @is_down { @setting == old @setting }
 
-  @started = @versions().count(slot => slot.routine != routine)
-  @slots.retain(slot => slot.routine != routine)
+  from = @slots.partition_point(slot => slot.start < start)
+  to = from + @slots[from..].partition_point(slot => slot.start < end)
+  proof filter_between(@slots, routine, from, to)
+  proof filter_between(@versions(), routine, min(from, @started), min(to, @started))
+  @started -= @slots[min(from, @started)..min(to, @started)].count(slot => slot.routine == routine)
+  @slots.replace_range(from, to, @slots[from..to].filter(slot => slot.routine != routine))
+  prove @slots == (old @slots).filter(slot => slot.routine != routine)
+  prove @started == (old self).versions().count(slot => slot.routine != routine)
   if not @is_down { @setting = last_setting(@initial, @slots[..@started]) }
+}
+
+// To drop a routine's slots, it's enough to drop them from a part that has them all.
+proof fn filter_between(slots: [Slot], routine: Size, from: Int, to: Int) {
+  require 0 <= from <= to <= slots.size
+  require every at, slot in slots {
+    if slot.routine == routine { from <= at < to }
+  }
+
+  claim slots.filter(slot => slot.routine != routine)
+    == slots[..from] + slots[from..to].filter(slot => slot.routine != routine) + slots[to..]
+  claim slots.count(slot => slot.routine != routine)
+    == slots.size - slots[from..to].count(slot => slot.routine == routine)
+
+  prove slots == slots[..from] + slots[from..to] + slots[to..]
 }
 
 // A device that is down is stuck at its setting.

@@ -332,6 +332,15 @@ fn undo_on_devices(
   routine: Size,
   steps: [TimedStep],
 ) -> List<Happening> {
+  proved require runs_in_sequence(steps)
+  proved require every number, device in devices {
+    every slot in device.slots {
+      if slot.routine == routine {
+        any step in steps { step.device == number and step.slot(routine) == slot }
+      }
+    }
+  }
+
   claim keeps_later_settings(old devices, devices, routine)
   claim every what in result { what is not :set(_, _) }
   claim every number, was in old devices {
@@ -355,10 +364,12 @@ fn undo_on_devices(
     }
 
     edit device = devices[number]
-    has_set = device.versions().any(version => version.routine == routine)
+    first = steps.first_where(step => step.device == number) else panic("a step uses the device")
+    last = steps.last_where(step => step.device == number) else panic("a step uses the device")
+    versions_before = device.started
     last_to_set = device.versions().last()?.routine
-    device.undo(routine)
-    if not has_set { continue }
+    device.undo(routine, first.start, last.end)
+    if device.started == versions_before { continue }
     happened.push(
       if last_to_set is some(later) and later != routine {
         :kept(number, later)
