@@ -49,6 +49,11 @@ fn read_mark(folder: Path) -> Mark {
 // Commits the bytes, all or none. The caller has to have held the folder's lock since it read
 // `end`.
 pub fn append(folder: Path, end: Mark, added: [u8]) -> Mark {
+  // `commit` is never replaced while the journal has bytes that haven't been synced.
+  claim before io.save(_, _, is_durable) {
+    is_durable and after io.File.write_at(_, _, _) returned _ { io.File.sync returned _ }
+  }
+
   if end == beginning { io.save("{folder}/commit", bytes.encode(beginning)) }
 
   file = io.open_to_write("{folder}/journal", create: end == beginning)

@@ -10,6 +10,10 @@ import ./report
 import ./routine { Seconds }
 import ./store { Store, Transaction }
 
+// A home is only changed by a transaction, so Store.transact's claims cover all that's saved.
+claim never uses journal.append except [Store.transact]
+claim never uses files except [files.read, journal.append, io.make_folders, io.lock, io.sync]
+
 // Runs overlapping household routines on simulated devices.
 data Options {
   home: cli.File,  // the folder that keeps the home
