@@ -80,7 +80,11 @@ pub type Home {
     }
   }
 
-pub fn Home.new() -> Home { Home {} }
+pub fn Home.new() -> Home {
+  claim result.is_trouble_free() and result.holds_only_working()
+
+  Home {}
+}
 
 pub fn Home.find_device(self, name: Str) -> Size? { @device_numbers.get(name) }
 
@@ -120,6 +124,13 @@ pub fn Home.apply(edit self, change: Change) -> List<Event> {
     @is_trouble_free()
   }
 
+  // No routine goes on with a step whose device has failed.
+  claim if (old self).holds_only_working() { @holds_only_working() }
+
+  // A device's first setting, which an undo may go back to, is always the one it was added with.
+  claim keeps_first_settings(old @devices, @devices)
+  claim if change is :add_device(_, setting) { @devices.get(old @devices.size)?.initial == setting }
+
   var events = List<Event>(), until = @now
   match change {
     :add_device(name, setting) => events.push(@event(:added(@add_device(name, setting))))
@@ -131,6 +142,12 @@ pub fn Home.apply(edit self, change: Change) -> List<Event> {
   if until < @now { reject("the clock only moves forward") }
   while @next_due() is some(time) and time <= until {
     invariant follows_from(old self, self, change)
+    invariant if (old self).holds_only_working() { @holds_only_working() }
+    invariant keeps_first_settings(old @devices, @devices)
+    invariant if change is :add_device(_, setting) {
+      @devices.get(old @devices.size)?.initial == setting
+    }
+
     invariant @now <= until and every event in events { is_on_time(event, @routines) }
     invariant if (old self).is_trouble_free() and change is not :set_health(_, :down, _) {
       @is_trouble_free()
@@ -184,7 +201,8 @@ fn Home.book(edit self, routine: Routine) -> Size {
 fn reserve_slots(edit devices: List<Device>, routine: Size, steps: [TimedStep]) {
   proved require runs_in_sequence(steps)
   claim before reject(_) { not has_gaps_for(old devices, steps) }
-  claim devices.size == old devices.size
+  claim devices.size == old devices.size and keeps_first_settings(old devices, devices)
+  claim every number, was in old devices { devices[number].is_down == was.is_down }
   claim every step in steps {
     step.device < devices.size and devices[step.device].has_queued(step.slot(routine))
   }
@@ -239,6 +257,8 @@ fn Home.carry_out_next(edit self) -> List<Happening> {
   claim revives_none(old @progress, @progress)
   claim every what in result { is_on_time(Event { at: @now, what }, @routines) }
   claim if (old self).is_trouble_free() { @is_trouble_free() }
+  claim if (old self).holds_only_working() { @holds_only_working() }
+  claim keeps_first_settings(old @devices, @devices)
 
   entry = copy @agenda.first() else panic("something is due")
   match entry.value {
@@ -261,6 +281,7 @@ fn Home.start_step(edit self, routine: Size) -> List<Happening> {
     and entry.value == :step(routine)
   claim revives_none(old @progress, @progress)
   claim every what in result { is_on_time(Event { at: @now, what }, @routines) }
+  claim if (old self).holds_only_working() { @holds_only_working() }
 
   step = @steps_started(routine)
   device = @routines[routine].steps[step].device
@@ -282,9 +303,11 @@ fn Home.break_down(edit self, device: Size) -> List<Happening> {
   proved require device < @devices.size
   claim revives_none(old @progress, @progress)
   claim every what in result { what is not :set(_, _) }
+  claim if (old self).holds_only_working() { @holds_only_working() }
 
   if @devices[device].is_down { return [] }
 
+  prove every at in 0..@devices[device].started { @devices[device].slots[at].start <= @now }
   @devices[device].break_down()
   var happened: List<Happening> = [:failed(device)]
   if @devices[device].holder(@now) is some(routine) { happened.append(@abort(routine, device)) }
@@ -342,6 +365,8 @@ fn undo_on_devices(
   }
 
   claim keeps_later_settings(old devices, devices, routine)
+  claim keeps_first_settings(old devices, devices)
+  claim every number, was in old devices { devices[number].is_down == was.is_down }
   claim every what in result { what is not :set(_, _) }
   claim every number, was in old devices {
     if any step in steps { step.device == number } {

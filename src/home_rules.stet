@@ -73,6 +73,15 @@ pub spec fn Home.is_trouble_free(self) -> Bool {
     and every progress in @progress { progress is not :undone(_, _) }
 }
 
+// No routine is in the middle of a step on a device that's down.
+pub spec fn Home.holds_only_working(self) -> Bool {
+  every device in @devices {
+    every slot: Slot {
+      if device.is_down and device.has_started(slot) { slot.end <= @now }
+    }
+  }
+}
+
 // The change can be made to this home.
 pub spec fn suits(change: Change, home: Home) -> Bool {
   match change {
@@ -133,6 +142,10 @@ spec fn revives_none(before: [Progress], after: [Progress]) -> Bool {
   every routine in 0..before.size {
     if is_live(after, routine) { is_live(before, routine) }
   }
+}
+
+spec fn keeps_first_settings(before: [Device], after: [Device]) -> Bool {
+  before.size <= after.size and every number, was in before { after[number].initial == was.initial }
 }
 
 spec fn is_on_time(event: Event, routines: [Routine]) -> Bool {
