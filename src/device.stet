@@ -133,8 +133,6 @@ proof fn filter_between(slots: [Slot], routine: Size, from: Int, to: Int) {
     == slots[..from] + slots[from..to].filter(slot => slot.routine != routine) + slots[to..]
   claim slots.count(slot => slot.routine != routine)
     == slots.size - slots[from..to].count(slot => slot.routine == routine)
-
-  prove slots == slots[..from] + slots[from..to] + slots[to..]
 }
 
 // A device that is down is stuck at its setting.

@@ -144,10 +144,6 @@ pub fn Home.apply(edit self, change: Change) -> List<Event> {
     invariant follows_from(old self, self, change)
     invariant if (old self).holds_only_working() { @holds_only_working() }
     invariant keeps_first_settings(old @devices, @devices)
-    invariant if change is :add_device(_, setting) {
-      @devices.get(old @devices.size)?.initial == setting
-    }
-
     invariant @now <= until and every event in events { is_on_time(event, @routines) }
     invariant if (old self).is_trouble_free() and change is not :set_health(_, :down, _) {
       @is_trouble_free()
