@@ -7,6 +7,12 @@
   whose step on it comes due while it's down. One that has finished with the device goes on.
 - **May a routine wait between its steps?** Here it may, for as long as its next device is taken.
   So a heater that one step turns on can stay on for longer than the steps add up to.
+- **How large may a home get?** Here the journal is never trimmed, and booking goes through a
+  device's whole past. README.md has the costs. Snapshots and a tree for each queue would cut them.
+- **Is a journal with a good checksum but impossible contents damage?** Here it's taken for a bug.
+  A change that doesn't suit the home panics every command. If the devices disagree, `order` and
+  the writers panic, and the other views work. They could all exit with 4, at the cost of a search
+  for the order at each opening.
 
 ## Rules that must always hold
 1. No two routines hold one device at the same moment.

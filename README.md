@@ -59,8 +59,9 @@ The clock is simulated, and starts at midnight on day 1. A TIME is `+10m`, `day 
 for the next time that the clock shows it.
 
 The exit code is 1 for a refused request, 2 for a wrong command line, 3 for a file error, 4 for a
-damaged home, and 5 if only the output was lost. After a 3 or a kill, a change is either saved whole
-or not at all, so look at `history` before you submit the same file again.
+damaged home, and 5 if only the output was lost, or 141 if its pipe was closed. After a 3 or a kill,
+a change is either saved whole or not at all, so look at `history` before you submit the same file
+again.
 
 ## Storage
 
@@ -68,6 +69,10 @@ A home is two files. `journal` has every change, and `commit` has the length and
 part that counts. Each command replays the journal, which is never trimmed. With ten routines a day
 for ten years it's 4 MB, and a command takes about 0.15 s. Booking a routine may look at every other
 one, so a single file of 10,000 takes 3 s, and those ten years in one file take 36 s.
+
+Booking or undoing a routine also moves the queue behind it, at every replay. So if all ten years
+are booked in advance, and out of order or with many undone, each command takes 2 to 8 s. A run with
+`--speed` saves every second, which adds about 18 MB a month.
 
 ## What's proved, checked and tested
 
@@ -78,10 +83,10 @@ Proved, of every home:
   is due. Booked times never move. Once the plan has run out, so has every queue, and each routine
   is done or undone.
 - Until a device is told to fail, no routine is undone. An undo only begins for a device that is
-  down while the routine has a step on it.
+  down while the routine has a step on it. No routine goes on holding a device that is down.
 - Undoing a routine never changes a device whose latest version is another routine's. No device
   keeps a version or a slot of an undone routine, and a working device always shows the latest
-  version that's left.
+  version that's left, or else the setting that it was added with.
 
 Proved, of the planner and the order:
 - The planner keeps a routine's steps, with their order and lengths, and starts none early. It uses
@@ -100,21 +105,25 @@ Proved, of what's saved:
   several transactions' records together.
 - That search still runs before every save. It can only fail, with a panic, for a home whose devices
   already disagreed when it was opened.
+- Only a transaction writes the files. `commit` is only replaced after a sync has followed the write
+  to the journal, and a command only uses a commit after a sync has followed its read.
 
 Where the proofs stop:
-- They take the journal's bytes as given. That it gives back what was committed, and that the lock
-  keeps other writers out between the read and the save, is only tested.
+- They take the journal's bytes as given. That it gives back what was committed, that those syncs
+  are enough for a power cut, and that the lock keeps other writers out between the read and the
+  save, is only tested.
 - They're about replaying with today's rules, so they wouldn't notice a change that gave an old
   journal a different past. A test opens the home in test/old_home for that.
 - Apart from the planner's, they're about calls that return, and don't rule out every panic.
 - A change that's read from the journal is checked as it's replayed, and one that doesn't suit the
-  home panics.
+  home panics. Accidental damage is caught before that, by the checksum.
 
 Only tested:
 - Against a slow model, both in memory and through the real command and its saved files: that a
-  failure undoes every routine that it should, what an undo reports, what happens first within one
-  moment, where the clock stops, and the history.
+  device fails and is repaired when it's told to, what an undo reports, what happens first within
+  one moment, where the clock stops, and the history.
 - On a simulated machine: kills, power cuts, failing disks, damaged files and commands that run at
   once. A script also kills the real program.
+- That a run keeps to its speed, and that a long past doesn't make each day slower to replay.
 - Reading routines and times, that `submit` books each routine in its file, which routine is listed
   first when several could be, and all that's printed.
