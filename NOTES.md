@@ -7,6 +7,9 @@
   whose step on it comes due while it's down. One that has finished with the device goes on.
 - **May a routine wait between its steps?** Here it may, for as long as its next device is taken.
   So a heater that one step turns on can stay on for longer than the steps add up to.
+- **What should an undo say of a stuck device?** Say a, b and c set the lamp, and it fails during
+  c's step. If a is then undone, it says "lamp is left as b#2 set it", though the lamp shows c's
+  setting until it's repaired. Saying so would change the history of saved homes (rule 7).
 - **How large may a home get?** Here the journal is never trimmed, and booking goes through a
   device's whole past. README.md has the costs. Snapshots and a tree for each queue would cut them.
 - **Is a journal with a good checksum but impossible contents damage?** Here it's taken for a bug.
