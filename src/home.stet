@@ -41,7 +41,7 @@ type Due = finish(routine: Size) | health(device: Size, health: Health) | step(r
 type Phase = finish | health | step
 
 // Orders the agenda by time, then by Phase, and then by what was asked for first.
-type Turn = (Size, Int, Int)
+type AgendaKey = (Size, Int, Int)
 
 pub type Progress = running(steps_started: Size) | done | undone(at: Size, cause: Size)
 
@@ -51,7 +51,7 @@ pub type Home {
   pub readonly routines: List<Routine> = [],
   pub readonly progress: List<Progress> = [],
   device_numbers: Map<Text, Size> = Map(),
-  agenda: SortedMap<Turn, Due> = SortedMap.new(),
+  agenda: SortedMap<AgendaKey, Due> = SortedMap.new(),
   health_changes: Size = 0,
 }
   claim @progress.size == @routines.size and @agenda.is_valid()
@@ -68,8 +68,8 @@ pub type Home {
   // The agenda has each running routine's next work, and no other work of a routine's.
   claim every number, progress in @progress {
     if progress is :running(count) {
-      (turn, due) = next_work(@routines[number], number, count)
-      @agenda.get(turn) == due
+      (key, due) = next_work(@routines[number], number, count)
+      @agenda.get(key) == due
     }
   }
   claim every entry in @agenda.entries() {
@@ -189,8 +189,8 @@ fn Home.book(edit self, routine: Routine) -> Size {
   reserve_slots(edit @devices, number, routine.steps)
   @routines.push(routine)
   @progress.push(:running(0))
-  (turn, due) = next_work(routine, number, 0)
-  _ = @agenda.put(turn, due)
+  (key, due) = next_work(routine, number, 0)
+  _ = @agenda.put(key, due)
   number
 }
 
@@ -231,7 +231,7 @@ fn Home.schedule_health(edit self, device: Size, health: Health, at: Size) {
 }
 
 // Returns what a routine does next, and when.
-fn next_work(routine: Routine, number: Size, steps_started: Size) -> (Turn, Due) {
+fn next_work(routine: Routine, number: Size, steps_started: Size) -> (AgendaKey, Due) {
   if routine.steps.get(steps_started) is some(step) {
     ((step.start, Int(Phase.step), number), :step(number))
   } else {
@@ -290,8 +290,8 @@ fn Home.start_step(edit self, routine: Size) -> List<Happening> {
   @devices[device].start_next()
   @progress[routine] = :running(step + 1)
   _ = @agenda.pop_first()
-  (turn, due) = next_work(@routines[routine], routine, step + 1)
-  _ = @agenda.put(turn, due)
+  (key, due) = next_work(@routines[routine], routine, step + 1)
+  _ = @agenda.put(key, due)
   [:set(routine, step)]
 }
 
@@ -338,8 +338,8 @@ fn Home.abort(edit self, routine: Size, cause: Size) -> List<Happening> {
   // None of its devices keeps a version or a queued slot of the routine's.
   claim every step in (old @routines)[routine].steps { is_rid_of(@devices[step.device], routine) }
 
-  (turn, _) = next_work(@routines[routine], routine, @steps_started(routine))
-  _ = @agenda.remove(turn)
+  (key, _) = next_work(@routines[routine], routine, @steps_started(routine))
+  _ = @agenda.remove(key)
   @progress[routine] = :undone(@now, cause)
 
   [:undone(routine, cause)] + undo_on_devices(edit @devices, routine, @routines[routine].steps)
