@@ -6,7 +6,9 @@ part home_rules
 import bytes { Bytes }
 import sorted { SortedMap }
 import ./device { Device, Slot }
+import ./repeat { Repeat, Repeating }
 import ./routine { Routine, TimedStep, runs_in_sequence }
+import ./timetable { DueTime, Timetable }
 
 pub type Health = up | down
 
@@ -16,6 +18,9 @@ pub type Change =
   | set_health(device: Size, health: Health, at: Size)
   | advance(to: Size)
   | run_plan(limit: Size)  // Like advance, but the clock stops early if the plan runs out.
+  | start_repeat(Repeat)
+  | book_turn(Routine)  // The next turn of the repeat that has the routine's name.
+  | skip_turn(name: Text)
 
 pub Change is Bytes { is_saved = true }
 
@@ -33,6 +38,8 @@ pub type Happening =
   | restored(device: Size, setting: Text)
   | kept(device: Size, later_routine: Size)
   | restore_put_off(device: Size)
+  | repeats(name: Text, timetable: Timetable)
+  | skipped(name: Text, due: DueTime, deadline: DueTime)
 
 // Work that waits for its time.
 type Due = finish(routine: Size) | health(device: Size, health: Health) | step(routine: Size)
@@ -50,6 +57,7 @@ pub type Home {
   pub readonly devices: List<Device> = [],
   pub readonly routines: List<Routine> = [],
   pub readonly progress: List<Progress> = [],
+  pub readonly repeats: Map<Text, Repeating> = Map(),  // by name, oldest first
   device_numbers: Map<Text, Size> = Map(),
   agenda: SortedMap<AgendaKey, Due> = SortedMap.new(),
   health_changes: Size = 0,
@@ -88,7 +96,7 @@ pub fn Home.new() -> Home {
 
 pub fn Home.find_device(self, name: Str) -> Size? { @device_numbers.get(name) }
 
-// Returns when something is next due, or none if the plan has run out.
+// Returns when something that's been booked or scheduled is next due, or none if nothing is left.
 pub fn Home.next_due(self) -> Size? { (try @agenda.first()).key.0 }
 
 // Returns the failures and repairs that are still to come.
@@ -137,9 +145,16 @@ pub fn Home.apply(edit self, change: Change) -> List<Event> {
     :book(routine) => events.push(@event(:booked(@book(routine))))
     :set_health(device, health, at) => @schedule_health(device, health, at)
     :advance(to) | :run_plan(to) => until = to
+    :start_repeat(repeat) => events.push(@event(@start_repeat(repeat)))
+    :book_turn(routine) => events.push(@event(:booked(@book_turn(routine))))
+    :skip_turn(name) => events.push(@event(@skip_turn(name)))
   }
 
   if until < @now { reject("the clock only moves forward") }
+  if until > @now and @repeats.any((_, repeating) => repeating.booking_time() < until) {
+    reject("the clock waits for each turn to be booked or skipped")
+  }
+
   while @next_due() is some(time) and time <= until {
     invariant follows_from(old self, self, change)
     invariant if (old self).holds_only_working() { @holds_only_working() }
@@ -228,6 +243,41 @@ fn Home.schedule_health(edit self, device: Size, health: Health, at: Size) {
 
   _ = @agenda.put((at, Int(Phase.health), @health_changes), :health(device, health))
   @health_changes += 1
+}
+
+fn Home.start_repeat(edit self, repeat: Repeat) -> Happening {
+  if @repeats.has(repeat.name) or repeat.steps.any(step => step.device >= @devices.size) {
+    reject("a repeat has its own name, and uses real devices")
+  }
+
+  Repeat { name, timetable, steps } = repeat
+  @repeats[name] = Repeating { timetable, steps, due: timetable.first_from(@now) }
+  :repeats(name, timetable)
+}
+
+fn Home.book_turn(edit self, routine: Routine) -> Size {
+  if not @awaits_turn(routine.name) or not @repeats[routine.name].allows(routine) {
+    reject("a turn is booked in its time, and runs between its due time and the next")
+  }
+
+  number = @book(routine)
+  edit repeating = @repeats[routine.name]
+  repeating.due = repeating.deadline()
+  number
+}
+
+fn Home.skip_turn(edit self, name: Str) -> Happening {
+  if not @awaits_turn(name) { reject("a turn is skipped in its time") }
+
+  edit repeating = @repeats[name]
+  skipped = repeating.due
+  repeating.due = repeating.deadline()
+  :skipped(name, skipped, repeating.due)
+}
+
+// The time has come to book or skip this repeat's next turn.
+fn Home.awaits_turn(self, name: Str) -> Bool {
+  @repeats.get(name) is some(repeating) and repeating.booking_time() <= @now
 }
 
 // Returns what a routine does next, and when.

@@ -1,5 +1,8 @@
+import sim
 import tasks
 import ./fixtures { fan, lamp, plug, settings, small_home, submit, tv }
+import ./routine { Step }
+import ./times { seconds_per_day }
 
 test "a step that can start now does, and the rest wait for the clock" {
   var home = small_home()
@@ -67,6 +70,52 @@ test "an undone routine's slots are free for a new one" {
   _ = home.apply(:set_health(tv, :down, 0))
   _ = submit(edit home, "bed", [(lamp, 50)])
   expect home.routines[1].start() == 0
+}
+
+// A home in which the lamp is set each day, ten seconds after midnight.
+fn repeating_home() -> Home {
+  var home = small_home()
+  _ = home.apply(:start_repeat(Repeat {
+    name: "dark",
+    timetable: Timetable { days: :daily, time_of_day: 10 },
+    steps: [Step { device: lamp, setting: "dim", duration: 5 }],
+  }))
+
+  home
+}
+
+fn turn_at(start: Size) -> Change {
+  step = TimedStep { device: lamp, setting: "dim", start, end: start + 5 }
+  :book_turn(Routine { name: "dark", steps: [step] })
+}
+
+test "a booked turn is an ordinary routine, and a skipped one takes no number" {
+  var home = repeating_home()
+  expect happenings(edit home, turn_at(10)) == [:booked(0)]
+  expect happenings(edit home, :advance(10)) == [:set(0, 0)]
+  expect happenings(edit home, :skip_turn("dark"))
+    == [:skipped("dark", seconds_per_day + 10, 2 * seconds_per_day + 10)]
+  expect happenings(edit home, :advance(seconds_per_day + 10)) == [:finished(0)]
+  expect happenings(edit home, turn_at(3 * seconds_per_day + 5)) == [:booked(1)]
+}
+
+test "the home won't pass over a turn, take one early, or let one run outside its time" {
+  changes: List<Change> = each(
+    [:advance(1)],
+    [turn_at(10), :advance(11)],
+    [turn_at(10), :skip_turn("dark")],
+    [turn_at(10), turn_at(seconds_per_day + 10)],
+    [turn_at(9)],
+    [turn_at(seconds_per_day + 6)],
+  )
+
+  var home = repeating_home()
+  for change in changes[..changes.size - 1] { _ = home.apply(change) }
+  sim.allow_panics(1)
+  expect tasks.isolated(() => {
+    var changed = copy home
+    changed.apply(changes[changes.size - 1])
+  }) fails tasks.StopReport { .. }
 }
 
 // Books a routine that has each of the devices for a second, and runs the plan out. Opening a home

@@ -86,12 +86,21 @@ pub spec fn Home.holds_only_working(self) -> Bool {
 pub spec fn suits(change: Change, home: Home) -> Bool {
   match change {
     :add_device(name, _) => home.find_device(name) is none
-    :book(routine) => routine.start() >= home.now
-      and routine.is_in_sequence()
-      and fits_in(routine.steps, home.devices)
+    :book(routine) => can_book(routine, home)
     :set_health(device, _, at) => device < home.devices.size and at >= home.now
-    :advance(to) | :run_plan(to) => to >= home.now
+    :advance(to) | :run_plan(to) => to == home.now
+      or (to > home.now and every _, repeating in home.repeats { to <= repeating.booking_time() })
+    :start_repeat(repeat) => not home.repeats.has(repeat.name)
+      and every step in repeat.steps { step.device < home.devices.size }
+    :book_turn(routine) => can_book(routine, home)
+      and home.awaits_turn(routine.name)
+      and home.repeats[routine.name].allows(routine)
+    :skip_turn(name) => home.awaits_turn(name)
   }
+}
+
+spec fn can_book(routine: Routine, home: Home) -> Bool {
+  routine.start() >= home.now and routine.is_in_sequence() and fits_in(routine.steps, home.devices)
 }
 
 pub spec fn is_marked(marks: [Bool], routine: Int) -> Bool { marks.get(routine) else false }

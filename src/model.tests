@@ -296,6 +296,9 @@ fn Model.describe(self, what: Happening) -> Text {
     :restored(device, setting) => "  {device_names[device]} is restored to {setting}"
     :kept(device, later) => "  {device_names[device]} is left as {label(later)} set it"
     :restore_put_off(device) => "  {device_names[device]} will be restored once it's repaired"
+    :repeats(name, timetable) => "{name} repeats {timetable.format()}"
+    :skipped(name, due, next) =>
+      "{name} is skipped for {clock(due)}, as it can't end by {clock(next)}"
   }
 }
 

@@ -4,6 +4,7 @@ import ./device { Slot }
 import ./home { Event, Happening, Home }
 import ./order { serial_order }
 import ./times
+import ./timetable { Timetable }
 
 // Users count routines from 1.
 fn label(home: Home, routine: Size) -> Text { "{home.routines[routine].name}#{routine + 1}" }
@@ -33,7 +34,14 @@ fn describe(home: Home, what: Happening) -> Text {
     :restored(device, setting) => "  {home.devices[device].name} is restored to {setting}"
     :kept(device, later) => "  {home.devices[device].name} is left as {label(home, later)} set it"
     :restore_put_off(device) => "  {home.devices[device].name} will be restored once it's repaired"
+    :repeats(name, timetable) => describe_repeat(name, timetable)
+    :skipped(name, due, deadline) =>
+      "{name} is skipped for {times.format(due)}, as it can't end by {times.format(deadline)}"
   }
+}
+
+fn describe_repeat(name: Str, timetable: Timetable) -> Text {
+  "{name} repeats {timetable.format()}"
 }
 
 // The clock, and what each device is doing.

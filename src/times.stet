@@ -5,11 +5,20 @@ import ./refusal { Refusal }
 // The largest Size, which is over two billion years.
 pub const end_of_clock = 1 << 56
 
-const seconds_per_day = 24 * 60 * 60
+pub const seconds_per_day = 24 * 60 * 60
 
-pub fn format(at: Size) -> Text {
-  (hours, minutes, seconds) = (at / 3600 % 24, at / 60 % 60, at % 60)
-  "day {at / seconds_per_day + 1} {hours.zero_pad(2)}:{minutes.zero_pad(2)}:{seconds.zero_pad(2)}"
+// Seconds since midnight.
+pub type TimeOfDay = Int where 0 <= it < seconds_per_day
+
+pub fn format(at: Int) -> Text {
+  require at >= 0
+
+  "day {at / seconds_per_day + 1} {format_time_of_day(at % seconds_per_day)}"
+}
+
+pub fn format_time_of_day(at: TimeOfDay) -> Text {
+  (hours, minutes, seconds) = (at / 3600, at / 60 % 60, at % 60)
+  "{hours.zero_pad(2)}:{minutes.zero_pad(2)}:{seconds.zero_pad(2)}"
 }
 
 // Reads a whole number of seconds, written as in 90s or 1h30m.
@@ -39,7 +48,8 @@ fn parse_any(text: Str, now: Size) -> i128? {
   }
 }
 
-fn time_of_day(text: Str) -> Int? {
+// Reads "22:30" or "22:30:15".
+pub fn time_of_day(text: Str) -> TimeOfDay? {
   (hours, minutes, seconds) = match text.split(':').list() {
     [h, m] => (h, m, "00")
     [h, m, s] => (h, m, s)

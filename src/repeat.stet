@@ -1,0 +1,25 @@
+// A routine that repeats, as it's asked for, and as a home keeps it.
+import ./routine { Routine, Step }
+import ./times { seconds_per_day }
+import ./timetable { DueTime, Timetable }
+
+// How long before it's due a turn is booked.
+const notice = seconds_per_day
+
+pub data Repeat { name: Text, timetable: Timetable, steps: List<Step> } where steps.size > 0
+
+pub data Repeating {
+  timetable: Timetable,
+  steps: List<Step>,
+  due: DueTime,  // of the first turn that hasn't been booked or skipped
+} where steps.size > 0
+
+// This has already passed for a turn that's near when its repeat is submitted.
+pub fn Repeating.booking_time(self) -> Int { @due - notice }
+
+// The turn has to end by the time that the one after it is due.
+pub fn Repeating.deadline(self) -> DueTime { @timetable.next_after(@due) }
+
+pub fn Repeating.allows(self, turn: Routine) -> Bool {
+  @due <= turn.start() and turn.end() <= @deadline()
+}
