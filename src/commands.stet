@@ -1,11 +1,15 @@
 // Checks what a user asks for, and turns it into changes.
-import ./home { Health, Home }
+import ./home { Change, Health, Home }
 import ./order { devices_agree }
 import ./planner
 import ./refusal { Refusal }
+import ./routine { Request }
 import ./routine_file { is_word }
 import ./store { Transaction }
 import ./times
+
+// While anything repeats, the clock moves at most this far in one transaction.
+const max_days_at_once = 366
 
 // Adds a device that's described as NAME=SETTING.
 pub fn add_device(edit transaction: Transaction, description: Str) {
@@ -22,19 +26,61 @@ pub fn add_device(edit transaction: Transaction, description: Str) {
   transaction.apply(:add_device(name, setting))
 }
 
-// Books each routine in the text, in the order that they're written.
+// Books each routine in the text, or starts it repeating, in the order that they're written.
 pub fn submit(edit transaction: Transaction, text: Str) {
   claim if devices_agree(old transaction.home) { devices_agree(transaction.home) }
 
-  requests =
-    routine_file.parse(text, transaction.home.now, name => transaction.home.find_device(name))
-  for request in requests {
-    routine = planner.fit(request, transaction.home.devices, transaction.home.routines) catch _ {
-      fail Refusal("{request.name} would run past the end of the clock")
-    }
+  now = transaction.home.now
+  for entry in routine_file.parse(text, now, name => transaction.home.find_device(name)) {
+    match entry {
+      :once(request) => {
+        routine = planner.fit(
+          request, transaction.home.devices, transaction.home.routines,
+        ) catch _ {
+          fail Refusal("{request.name} would run past the end of the clock")
+        }
 
-    transaction.apply(:book(routine))
+        transaction.apply(:book(routine))
+      }
+      :repeat(repeat, line_number) => {
+        if transaction.home.repeats.has(repeat.name) {
+          fail Refusal("line {line_number}: {repeat.name} already repeats")
+        }
+
+        transaction.apply(:start_repeat(repeat))
+        take_turns(edit transaction, now)
+      }
+    }
   }
+}
+
+// Books or skips each turn whose booking time comes by `until`, with the clock at that time.
+fn take_turns(edit transaction: Transaction, until: Size) {
+  while first_to_book(transaction.home) is some((name, time)) and time <= until {
+    if time > transaction.home.now { transaction.apply(:advance(time)) }
+    transaction.apply(book_or_skip(transaction.home, name))
+  }
+}
+
+// Returns the repeat whose turn is booked next, and when. The oldest wins a tie.
+fn first_to_book(home: Home) -> (Text, Int)? {
+  var first: (Text, Int)? = none
+  for name, repeating in home.repeats {
+    if first is some((_, time)) and time <= repeating.booking_time() { continue }
+    first = (name, repeating.booking_time())
+  }
+
+  first
+}
+
+// A turn that would run past the end of the clock is skipped, like any other that can't end in
+// time.
+fn book_or_skip(home: Home, name: Str) -> Change {
+  repeating = home.repeats[name]
+  not_before = Size.of(repeating.due) else return :skip_turn(name)
+  request = Request { name, not_before, steps: repeating.steps }
+  turn = planner.fit(request, home.devices, home.routines) catch _ { return :skip_turn(name) }
+  if turn.end() <= repeating.deadline() { :book_turn(turn) } else { :skip_turn(name) }
 }
 
 pub fn device_named(home: Home, name: Str) -> Size {
@@ -51,16 +97,32 @@ pub fn set_health(edit transaction: Transaction, name: Str, health: Health, at: 
 // Reads the time at which a run has to stop. Without one, it stops when the plan runs out.
 pub fn stop_time(home: Home, until: Text?) -> Size? { times.parse(try until, home.now) }
 
+// While anything repeats the plan never runs out, so a run's stop or its speed has to bound it.
+pub fn require_bound(home: Home, stop: Size?, max_seconds: Size) {
+  limit = max_days_at_once * times.seconds_per_day
+  if home.repeats.is_empty() or max_seconds <= limit { return }
+  if stop is some(time) and time - home.now <= limit { return }
+  fail Refusal(
+    "while routines repeat, run needs --until at most {max_days_at_once} days ahead, or --speed at most {limit}"
+  )
+}
+
 // Moves the clock toward a run's stop, by at most `max_seconds`.
 pub fn run(edit transaction: Transaction, stop: Size?, max_seconds: Size = times.end_of_clock) {
+  require_bound(transaction.home, stop, max_seconds)
   now = transaction.home.now
-  transaction.apply(match stop {
-    some(time) if time < now => :advance(now)  // Another run has taken the clock past it.
-    some(time) => :advance(min(now + max_seconds, time))
-    none => :run_plan(min(now + max_seconds, times.end_of_clock))
-  })
+  until: Size = match stop {
+    some(time) if time < now => now  // Another run has taken the clock past it.
+    some(time) => min(now + max_seconds, time)
+    none => min(now + max_seconds, times.end_of_clock)
+  }
+
+  take_turns(edit transaction, until)
+  may_run_out = stop is none and transaction.home.repeats.is_empty()
+  transaction.apply(if may_run_out { :run_plan(until) } else { :advance(until) })
 }
 
 pub fn has_reached(home: Home, stop: Size?) -> Bool {
-  if stop is some(time) { home.now >= time } else { home.next_due() is none }
+  if stop is some(time) { return home.now >= time }
+  home.next_due() is none and (home.repeats.is_empty() or home.now == times.end_of_clock)
 }

@@ -107,6 +107,7 @@ const min_rest = 100ms
 fn play(folder: Path, until: Text?, speed: Seconds) {
   var store = open(folder, _ => {})
   stop = commands.stop_time(store.home, until)
+  commands.require_bound(store.home, stop, speed)
   var tick = Clock.monotonic() + 1s
   while not commands.has_reached(store.home, stop)
       and tasks.sleep(tick - Clock.monotonic()) is :woke {

@@ -66,7 +66,7 @@ fn slot_table(home: Home, slots: [Slot]) -> Text {
   unicode.format_table(rows, [])
 }
 
-// Each device's slots that haven't ended, and then any failures and repairs that are to come.
+// Each device's slots that haven't ended, then any failures and repairs to come, and the repeats.
 pub fn plan(home: Home) -> Text {
   var text = ""
   for device in home.devices {
@@ -74,7 +74,9 @@ pub fn plan(home: Home) -> Text {
     if not slots.is_empty() { text.add("{device.name}\n{slot_table(home, slots)}") }
   }
 
-  text + events(home, home.planned_health())
+  text.add(events(home, home.planned_health()))
+  for name, repeating in home.repeats { text.add("{describe_repeat(name, repeating.timetable)}\n") }
+  text
 }
 
 // The settings that a device has had, oldest first, apart from those that were undone.

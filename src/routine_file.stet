@@ -4,9 +4,16 @@
 //     routine movie at 20:00
 //       set lamp dim for 1m
 //       set tv on for 2h
+//     routine bedtime every mon,tue at 22:00
+//       set lamp off for 1s
 import ./refusal { Refusal }
+import ./repeat { Repeat }
 import ./routine { Request, Seconds, Step }
 import ./times
+import ./timetable { Timetable }
+
+// A repeat has its line, for the refusal if its name turns out to be taken.
+pub type Entry = once(Request) | repeat(Repeat, line_number: Int)
 
 // Names and settings are single words that are safe to print.
 pub fn is_word(text: Str) -> Bool {
@@ -14,21 +21,26 @@ pub fn is_word(text: Str) -> Bool {
 }
 
 // A routine whose steps are still being read.
-type Draft { line_number: Int, name: Text, not_before: Size, steps: List<Step> = [] }
+type Draft { line_number: Int, name: Text, when: When, steps: List<Step> = [] }
 
-pub fn parse(text: Str, now: Size, find_device: fn(Str) -> Size?) -> List<Request> {
-  claim if succeeds {
-    every request in result { request.not_before >= now }
-  }
+type When = once(not_before: Size) | repeatedly(Timetable)
 
+pub fn parse(text: Str, now: Size, find_device: fn(Str) -> Size?) -> List<Entry> {
   claim if succeeds {
-    every request in result { uses_known_devices(request.steps, find_device) }
+    every entry in result {
+      match entry {
+        :once(request) =>
+          request.not_before >= now and uses_known_devices(request.steps, find_device)
+        :repeat(repeat, _) => uses_known_devices(repeat.steps, find_device)
+      }
+    }
   }
 
   var drafts = List<Draft>()
   for index, line in text.trim_prefix("\u{feff}").lines() {
     invariant every draft in drafts {
-      draft.not_before >= now and uses_known_devices(draft.steps, find_device)
+      uses_known_devices(draft.steps, find_device)
+        and if draft.when is :once(not_before) { not_before >= now }
     }
 
     read_line(edit drafts, index + 1, line, now, find_device) catch refusal {
@@ -38,13 +50,24 @@ pub fn parse(text: Str, now: Size, find_device: fn(Str) -> Size?) -> List<Reques
 
   if drafts.is_empty() { fail Refusal("there are no routines in the file") }
 
-  var requests = List<Request>()
-  for Draft { line_number, name, not_before, steps } in take drafts {
+  var entries = List<Entry>()
+  for Draft { line_number, name, when, steps } in take drafts {
     if steps.is_empty() { fail Refusal("line {line_number}: {name} has no steps") }
-    requests.push(Request { name, not_before, steps })
+    entries.push(match when {
+      :once(not_before) => :once(Request { name, not_before, steps })
+      :repeatedly(timetable) => {
+        if steps.sum(step => i128(step.duration)) > timetable.shortest_gap() {
+          fail Refusal(
+            "line {line_number}: {name}'s steps take longer than the time between two turns"
+          )
+        }
+
+        :repeat(Repeat { name, timetable, steps }, line_number)
+      }
+    })
   }
 
-  requests
+  entries
 }
 
 spec fn uses_known_devices(steps: [Step], find_device: fn(Str) -> Size?) -> Bool {
@@ -65,10 +88,14 @@ fn read_line(
   words = line.words().list()
   if not words.all(is_word) { fail Refusal("it has a character that can't be printed") }
   match words {
-    ["routine", name] => drafts.push(Draft { line_number, name, not_before: now })
+    ["routine", name] => drafts.push(Draft { line_number, name, when: :once(now) })
     ["routine", name, "at", ..] => {
-      drafts.push(Draft { line_number, name, not_before: times.parse(words[3..].join(" "), now) })
+      drafts.push(Draft { line_number, name, when: :once(times.parse(words[3..].join(" "), now)) })
     }
+    ["routine", name, "every", days, "at", clock] => {
+      drafts.push(Draft { line_number, name, when: :repeatedly(timetable.parse(days, clock)) })
+    }
+    ["routine", _, "every", ..] => fail Refusal("expected 'routine NAME every DAYS at CLOCK'")
     ["set", name, setting, "for", length] => {
       edit draft = drafts.last() else fail Refusal("a step has to follow a 'routine' line")
       device = find_device(name) else fail Refusal("there's no device called {name}")

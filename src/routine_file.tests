@@ -1,4 +1,4 @@
-fn read_at_noon(text: Str) -> List<Request> {
+fn read_at_noon(text: Str) -> List<Entry> {
   parse(text, 43_200, name => match name {
     "lamp" => 0
     "tv" => 1
@@ -15,19 +15,19 @@ const evening = "# Evening\nroutine movie at day 1 20:00\n  set lamp #ff8800 for
 
 test "routines are read with their times and steps" {
   expect read_at_noon(each("", "\u{feff}") + evening) == [
-    Request {
+    :once(Request {
       name: "movie",
       not_before: 72_000,
       steps: [
         Step { device: 0, setting: "#ff8800", duration: 60 },
         Step { device: 1, setting: "on", duration: 7200 },
       ],
-    },
-    Request {
+    }),
+    :once(Request {
       name: "café",
       not_before: 43_200,
       steps: [Step { device: 0, setting: "on", duration: 1 }],
-    },
+    }),
   ]
 }
 
@@ -47,8 +47,36 @@ test "a step takes a whole number of seconds, and at least one" {
     .starts_with("line 2: '{length}' isn't a length")
 }
 
+const weekly = "\nroutine reading every wed,mon at 21:00:30\n  set lamp dim for 30m"
+
+test "a repeat is read with its timetable" {
+  repeat = Repeat {
+    name: "reading",
+    timetable: Timetable { days: :weekly([:wed, :mon]), time_of_day: 75_630 },
+    steps: [Step { device: 0, setting: "dim", duration: 1800 }],
+  }
+
+  expect read_at_noon(weekly) == [:repeat(repeat, 2)]
+}
+
+test "a mistake in a repeat is reported with its line" {
+  expect problem("\nroutine a every mon,mon at 7:00").starts_with("line 2: 'mon,mon' isn't 'day'")
+  expect problem("\nroutine a every day at +1h").starts_with("line 2: '+1h' isn't a time of day")
+  expect problem("\nroutine a every day at 7:00") == "line 2: a has no steps"
+  expect problem("routine a every {each("day", "mon, tue at 7:00", "day at day 2 7:00")}")
+    == "line 1: expected 'routine NAME every DAYS at CLOCK'"
+}
+
+test "a repeat's steps may fill the shortest time between two turns, and no more" {
+  (days, hours) = each(("day", 24), ("sun,thu,mon", 24), ("mon,fri", 72), ("sat", 168))
+  text = "routine a every {days} at 7:00\nset tv on for {hours - 1}h\nset lamp on for 1h\n"
+  expect problem(text) == "no problem"
+  expect problem(text + each("set tv off for 1s", "set tv off for 5000y\n".repeat(200)))
+    == "line 1: a's steps take longer than the time between two turns"
+}
+
 test "a mistyped file is read or refused, and never crashes" (position: u16, byte: u8) {
-  var typed = copy evening.bytes
+  var typed = (evening + weekly).into_bytes()
   typed[Int(position) % typed.size] = byte
   _ = problem(typed.utf8_lossy())
 }

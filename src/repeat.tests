@@ -1,0 +1,188 @@
+// These tests give repeats to the real command, on a simulated machine.
+import server/scenarios { CommandResult, run_command, start_command, wait }
+import ./main
+
+const week = """
+  routine charge at 06:00
+    set plug charger for 26h
+  routine coffee every day at 07:00
+    set plug coffee for 5m
+    set plug off for 1s
+  routine reading every wed,mon at 21:00
+    set lamp dim for 30m
+    set lamp off for 1s
+  routine dark every day at 21:00
+    set lamp night-light for 10m
+  """
+
+// Runs a command on the home that has to succeed, and returns its lines.
+fn lines_of(command: Str, input: Str = "") -> List<Text> {
+  result = run_command("home {command}", input: input)
+  expect result.exit_code == 0 and result.stderr == ""
+  result.stdout.lines().map(line => copy line)
+}
+
+fn submit(text: Str) -> List<Text> { lines_of("submit -", text) }
+
+fn expect_refusal(command: Str, message: Str, input: Str = "") {
+  before = scenarios.read_file_bytes("home/journal")
+  expect run_command("home {command}", input: input)
+    == CommandResult { exit_code: 1, stderr: "routines: {message}\n" }
+  expect scenarios.read_file_bytes("home/journal") == before
+}
+
+const unbounded =
+  "while routines repeat, run needs --until at most 366 days ahead, or --speed at most 31622400"
+
+fn with_home(scene: fn()) {
+  scenarios.run(main.main, autostart: false, files: [("week", week)], () => {
+    expect lines_of("add lamp=off plug=off")
+      == ["day 1 00:00:00  lamp is added, set to off", "day 1 00:00:00  plug is added, set to off"]
+    scene()
+  })
+}
+
+test "a week's turns are booked, skipped and undone" with scenarios {
+  with_home(() => {
+    expect lines_of("submit week") == [
+      "day 1 00:00:00  charge#1 is booked for day 1 06:00:00 to day 2 08:00:00",
+      "day 1 00:00:00  coffee repeats every day at 07:00:00",
+      "day 1 00:00:00  coffee is skipped for day 1 07:00:00, as it can't end by day 2 07:00:00",
+      "day 1 00:00:00  reading repeats every wed,mon at 21:00:00",
+      "day 1 00:00:00  reading#2 is booked for day 1 21:00:00 to day 1 21:30:01",
+      "day 1 00:00:00  dark repeats every day at 21:00:00",
+      "day 1 00:00:00  dark#3 is booked for day 1 21:30:01 to day 1 21:40:01",
+    ]
+    expect lines_of("fail lamp --at 'day 2 21:05'").is_empty()
+    expect_refusal("run", unbounded)
+    expect lines_of("run --until 'day 3 07:02'") == [
+      "day 1 06:00:00  charge#1 sets plug to charger",
+      "day 1 07:00:00  coffee#4 is booked for day 2 08:00:00 to day 2 08:05:01",
+      "day 1 21:00:00  reading#2 sets lamp to dim",
+      "day 1 21:00:00  dark#5 is booked for day 2 21:00:00 to day 2 21:10:00",
+      "day 1 21:30:00  reading#2 sets lamp to off",
+      "day 1 21:30:01  reading#2 is done",
+      "day 1 21:30:01  dark#3 sets lamp to night-light",
+      "day 1 21:40:01  dark#3 is done",
+      "day 2 07:00:00  coffee#6 is booked for day 3 07:00:00 to day 3 07:05:01",
+      "day 2 08:00:00  charge#1 is done",
+      "day 2 08:00:00  coffee#4 sets plug to coffee",
+      "day 2 08:05:00  coffee#4 sets plug to off",
+      "day 2 08:05:01  coffee#4 is done",
+      "day 2 21:00:00  dark#5 sets lamp to night-light",
+      "day 2 21:00:00  reading#7 is booked for day 3 21:00:00 to day 3 21:30:01",
+      "day 2 21:00:00  dark#8 is booked for day 3 21:30:01 to day 3 21:40:01",
+      "day 2 21:05:00  lamp fails",
+      "day 2 21:05:00  dark#5 is undone, as lamp is down",
+      "day 2 21:05:00    lamp will be restored once it's repaired",
+      "day 3 07:00:00  coffee#6 sets plug to coffee",
+      "day 3 07:00:00  coffee#9 is booked for day 4 07:00:00 to day 4 07:05:01",
+    ]
+  })
+}
+
+test "the plan ends with the repeats, oldest first" with scenarios {
+  with_home(() => {
+    _ = lines_of("submit week")
+    _ = lines_of("fail lamp --at 23:00")
+    expect lines_of("plan").last_items(4) == [
+      "day 1 23:00:00  lamp fails",
+      "coffee repeats every day at 07:00:00",
+      "reading repeats every wed,mon at 21:00:00",
+      "dark repeats every day at 21:00:00",
+    ]
+  })
+}
+
+const nightly = "routine dark every day at 0:00\nset lamp dim for 1h\n"
+
+test "submit books the turns that are due now and in 24 hours, before the next routine"
+    with scenarios {
+  with_home(() => {
+    expect submit("{nightly}routine dark\nset lamp on for 1m") == [
+      "day 1 00:00:00  dark repeats every day at 00:00:00",
+      "day 1 00:00:00  dark#1 is booked for day 1 00:00:00 to day 1 01:00:00",
+      "day 1 00:00:00  dark#1 sets lamp to dim",
+      "day 1 00:00:00  dark#2 is booked for day 2 00:00:00 to day 2 01:00:00",
+      "day 1 00:00:00  dark#3 is booked for day 1 01:00:00 to day 1 01:01:00",
+    ]
+  })
+}
+
+test "a name can't repeat twice" with scenarios {
+  with_home(() => {
+    expect_refusal("submit -", "line 3: dark already repeats", nightly + nightly)
+    _ = submit(nightly)
+    expect_refusal("submit -", "line 9: dark already repeats", week)
+  })
+}
+
+test "a turn may end just as the next is due, but no later" with scenarios {
+  with_home(() => {
+    (wait, report) = each(
+      ("23h", "dark#2 is booked for day 1 23:00:00 to day 2 00:00:00"),
+      ("23h1s", "dark is skipped for day 1 00:00:00, as it can't end by day 2 00:00:00"),
+    )
+
+    expect submit("routine long\nset lamp on for {wait}\n{nightly}")[3]
+      == "day 1 00:00:00  {report}"
+  })
+}
+
+const weekly = "routine bins every sun at 20:00\nset lamp red for 1h\n"
+
+test "while anything repeats, a run's stop or its speed has to be within 366 days" with scenarios {
+  with_home(() => {
+    _ = submit(weekly)
+    for options in ["--until +366d1s", "--speed 31622401", "--until +366d1s --speed 31622401"] {
+      expect_refusal("run {options}", unbounded)
+    }
+
+    (options, clock) = each(
+      ("--until +366d", "day 367 00:00:00"),
+      ("--until +366d --speed 31622401", "day 367 00:00:00"),
+      ("--until +366d1s --speed 31622400", "day 367 00:00:01"),
+    )
+
+    expect lines_of("run {options}").count(line => line.ends_with("is done")) == 52
+    expect lines_of("status")[0] == clock
+  })
+}
+
+test "a run that's playing heeds a new repeat, even with nothing booked" with scenarios {
+  with_home(() => {
+    _ = submit("routine nap\nset plug on for 36h")
+    process = start_command("home run --speed 86400")
+    wait(1500ms)
+    _ = submit(weekly)
+    expect process.wait_for_exit(6s) is none
+    process.signal(:kill)
+    expect process.stdout().lines() == [
+      "day 2 12:00:00  nap#1 is done",
+      "day 6 20:00:00  bins#2 is booked for day 7 20:00:00 to day 7 21:00:00",
+      "day 7 20:00:00  bins#2 sets lamp to red",
+      "day 7 21:00:00  bins#2 is done",
+    ]
+  })
+}
+
+test "a run that's too fast for a new repeat is refused from then on" with scenarios {
+  with_home(() => {
+    process = start_command("home run --speed {400 * 86_400} --until +4000d")
+    wait(1500ms)
+    _ = submit(weekly)
+    expect process.wait_for_exit(1s) == 1 and process.stderr() == "routines: {unbounded}\n"
+    expect lines_of("status")[0] == "day 401 00:00:00"
+  })
+}
+
+test "turns past the end of the clock are skipped, and a run ends there" with scenarios {
+  with_home(() => {
+    _ = lines_of("run --until 'day 833999930995 00:00'")
+    _ = submit("routine late every day at 12:00\nset lamp on for 1h")
+    expect lines_of("run --speed 86400") == [
+      "day 833999930995 12:00:00  late is skipped for day 833999930996 12:00:00, as it can't end by day 833999930997 12:00:00",
+    ]
+    expect lines_of("status")[0] == "day 833999930995 12:52:16"
+  })
+}
