@@ -83,6 +83,12 @@ fn book_or_skip(home: Home, name: Str) -> Change {
   if turn.end() <= repeating.deadline() { :book_turn(turn) } else { :skip_turn(name) }
 }
 
+pub fn stop_repeat(edit transaction: Transaction, name: Str) {
+  if not transaction.home.repeats.has(name) { fail Refusal("{name} isn't repeating") }
+
+  transaction.apply(:stop_repeat(name))
+}
+
 pub fn device_named(home: Home, name: Str) -> Size {
   home.find_device(name) else fail Refusal("there's no device called {name}")
 }

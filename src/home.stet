@@ -21,6 +21,7 @@ pub type Change =
   | start_repeat(Repeat)
   | book_turn(Routine)  // The next turn of the repeat that has the routine's name.
   | skip_turn(name: Text)
+  | stop_repeat(name: Text)
 
 pub Change is Bytes { is_saved = true }
 
@@ -40,6 +41,8 @@ pub type Happening =
   | restore_put_off(device: Size)
   | repeats(name: Text, timetable: Timetable)
   | skipped(name: Text, due: DueTime, deadline: DueTime)
+  | stopped(name: Text)
+  | cancelled(routine: Size)
 
 // Work that waits for its time.
 type Due = finish(routine: Size) | health(device: Size, health: Health) | step(routine: Size)
@@ -50,7 +53,14 @@ type Phase = finish | health | step
 // Orders the agenda by time, then by Phase, and then by what was asked for first.
 type AgendaKey = (Size, Int, Int)
 
-pub type Progress = running(steps_started: Size) | done | undone(at: Size, cause: Size)
+pub type Progress =
+  | running(steps_started: Size)
+  | done
+  | undone(at: Size, cause: Size)
+  | cancelled(at: Size)
+
+// An undone routine or a cancelled turn has no slots, and no place in the order.
+pub fn Progress.is_dropped(self) -> Bool { self is :undone(_, _) | :cancelled(_) }
 
 pub type Home {
   pub readonly now: Size = 0,
@@ -65,7 +75,7 @@ pub type Home {
   claim @progress.size == @routines.size and @agenda.is_valid()
   claim every _, number in @device_numbers { number < @devices.size }
   claim every routine in @routines { runs_in_sequence(routine.steps) }
-  // The devices have the steps of the routines that haven't been undone, and nothing else.
+  // The devices have the steps of the routines that haven't been dropped, and nothing else.
   claim steps_have_slots(@devices, @routines, @progress)
   claim slots_are_steps(@devices, @routines)
   claim every device in @devices {
@@ -123,7 +133,7 @@ pub fn Home.apply(edit self, change: Change) -> List<Event> {
   // A change that suits the home is always made.
   claim before reject(_) { not suits(change, old self) }
 
-  // Booked times never move, and an undone routine never comes back.
+  // Booked times never move, and a dropped routine never comes back.
   claim follows_from(old self, self, change)
   claim if change is :book(_) { @now == old @now }
 
@@ -148,6 +158,7 @@ pub fn Home.apply(edit self, change: Change) -> List<Event> {
     :start_repeat(repeat) => events.push(@event(@start_repeat(repeat)))
     :book_turn(routine) => events.push(@event(:booked(@book_turn(routine))))
     :skip_turn(name) => events.push(@event(@skip_turn(name)))
+    :stop_repeat(name) => for what in @stop_repeat(name) { events.push(@event(what)) }
   }
 
   if until < @now { reject("the clock only moves forward") }
@@ -263,6 +274,7 @@ fn Home.book_turn(edit self, routine: Routine) -> Size {
   number = @book(routine)
   edit repeating = @repeats[routine.name]
   repeating.due = repeating.deadline()
+  repeating.turns.push(number)
   number
 }
 
@@ -278,6 +290,30 @@ fn Home.skip_turn(edit self, name: Str) -> Happening {
 // The time has come to book or skip this repeat's next turn.
 fn Home.awaits_turn(self, name: Str) -> Bool {
   @repeats.get(name) is some(repeating) and repeating.booking_time() <= @now
+}
+
+fn Home.stop_repeat(edit self, name: Str) -> List<Happening> {
+  if not @repeats.has(name) { reject("only a repeat can be stopped") }
+
+  waiting = @repeats[name].turns.filter(turn => @progress[turn] is :running(0))
+  @repeats.retain((other, _) => other != name)
+  var happened: List<Happening> = [:stopped(name)]
+  for turn in waiting {
+    @cancel(turn)
+    happened.push(:cancelled(turn))
+  }
+
+  happened
+}
+
+// Frees the slots of a routine that hasn't started. It has set nothing, so nothing is restored.
+fn Home.cancel(edit self, routine: Size) {
+  proved require @progress.get(routine) is some(:running(0))
+
+  (key, _) = next_work(@routines[routine], routine, 0)
+  _ = @agenda.remove(key)
+  @progress[routine] = :cancelled(@now)
+  _ = undo_on_devices(edit @devices, routine, @routines[routine].steps)
 }
 
 // Returns what a routine does next, and when.

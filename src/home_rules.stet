@@ -1,7 +1,7 @@
 // What follows from the claims on a Home, and the terms that those claims use.
 part of home
 
-// Two routines that haven't been undone never have steps on one device at the same moment.
+// Two routines that haven't been dropped never have steps on one device at the same moment.
 pub proof fn steps_never_overlap(home: Home, one: Size, other: Size) {
   require is_live(home.progress, one) and is_live(home.progress, other) and one != other
   claim every a in home.routines[one].steps {
@@ -11,7 +11,7 @@ pub proof fn steps_never_overlap(home: Home, one: Size, other: Size) {
   }
 }
 
-// Once the plan has run out, so has every queue, and each routine is done or undone.
+// Once the plan has run out, so has every queue, and each routine is done or dropped.
 pub proof fn queues_run_out(home: Home) {
   require home.next_due() is none
   claim every progress in home.progress { progress is not :running(_) }
@@ -19,7 +19,7 @@ pub proof fn queues_run_out(home: Home) {
 }
 
 pub spec fn is_live(progress: [Progress], routine: Int) -> Bool {
-  0 <= routine < progress.size and progress[routine] is not :undone(_, _)
+  0 <= routine < progress.size and progress[routine] is not :undone(_, _) | :cancelled(_)
 }
 
 pub spec fn has_started(progress: Progress, step: Int) -> Bool {
@@ -96,6 +96,7 @@ pub spec fn suits(change: Change, home: Home) -> Bool {
       and home.awaits_turn(routine.name)
       and home.repeats[routine.name].allows(routine)
     :skip_turn(name) => home.awaits_turn(name)
+    :stop_repeat(name) => home.repeats.has(name)
   }
 }
 

@@ -23,11 +23,12 @@ data Options {
 type Command =
   | add(devices: NewDevices)  // add devices, each as NAME=SETTING, and make the home if it's new
   | submit(file: cli.FileOrDash)  // fit the routines in a file into the plan
+  | stop(name: Text)  // stop a routine repeating, and cancel its turns that haven't started
   | run(Run)  // carry out the plan, from wherever it had got to
   | break_down(device: Text, When)  // make a device fail
   | repair(device: Text, When)  // make a device work again
   | status  // show the clock and each device's setting
-  | plan  // show each device's queue
+  | plan  // show each device's queue, and what repeats
   | order  // show the order that all the devices agree on
   | versions(device: Text)  // show the stored versions of a device's setting
   | history  // show all that has happened
@@ -124,6 +125,8 @@ fn carry_out(folder: Path, command: Command) {
         else fail Refusal("the file isn't UTF-8")
       change(folder, (edit transaction) => commands.submit(edit transaction, text))
     }
+    :stop(name) =>
+      change(folder, (edit transaction) => commands.stop_repeat(edit transaction, name))
     :run(run) if run.speed is some(speed) => play(folder, run.until, speed)
     :run(run) => change(folder, (edit transaction) => {
       commands.run(edit transaction, commands.stop_time(transaction.home, run.until))

@@ -299,6 +299,8 @@ fn Model.describe(self, what: Happening) -> Text {
     :repeats(name, timetable) => "{name} repeats {timetable.format()}"
     :skipped(name, due, next) =>
       "{name} is skipped for {clock(due)}, as it can't end by {clock(next)}"
+    :stopped(name) => "{name} no longer repeats"
+    :cancelled(run) => "{label(run)} is cancelled"
   }
 }
 

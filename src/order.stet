@@ -8,8 +8,8 @@ import ./home {
 }
 import ./routine { Routine, TimedStep, runs_in_sequence }
 
-// Returns the routines that haven't been undone, finished or not, in the order to report. It's none
-// if the devices disagree, which only a bug could cause.
+// Returns the routines that haven't been dropped, finished or not, in the order to report. It's
+// none if the devices disagree, which only a bug could cause.
 pub fn serial_order(home: Home) -> List<Size>? {
   claim if result is some(order) { all_devices_follow(home, order) }
 
@@ -60,7 +60,7 @@ fn propose(home: Home) -> List<Size> {
         == (other < number and waits_for[other] == 0 and is_live(home.progress, other))
     }
 
-    if waits_for[number] == 0 and home.progress[number] is not :undone(_, _) {
+    if waits_for[number] == 0 and not home.progress[number].is_dropped() {
       _ = ready.put((routine.start(), number), ())
     }
   }
@@ -183,7 +183,7 @@ fn lists_each_once(home: Home, order: [Size]) -> Bool {
   }
 
   every number, count in counts {
-    count == if home.progress.get(number) is some(:undone(_, _)) { 0 } else { 1 }
+    count == if home.progress[number].is_dropped() { 0 } else { 1 }
   }
 }
 
@@ -243,11 +243,10 @@ pub proof fn still_agree(before: Home, after: Home, change: Change) {
   }
 }
 
-// The order has each routine once, apart from the undone ones, which it leaves out.
+// The order has each routine once, apart from the dropped ones, which it leaves out.
 spec fn is_complete(home: Home, order: [Size]) -> Bool {
   every number in 0..home.routines.size {
-    order.count(listed => listed == number)
-      == if home.progress.get(number) is some(:undone(_, _)) { 0 } else { 1 }
+    order.count(listed => listed == number) == if is_live(home.progress, number) { 1 } else { 0 }
   }
 }
 

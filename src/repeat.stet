@@ -11,7 +11,8 @@ pub data Repeat { name: Text, timetable: Timetable, steps: List<Step> } where st
 pub data Repeating {
   timetable: Timetable,
   steps: List<Step>,
-  due: DueTime,  // of the first turn that hasn't been booked or skipped
+  due: DueTime,            // of the first turn that hasn't been booked or skipped
+  turns: List<Size> = [],  // the routines that have been booked for it, lowest number first
 } where steps.size > 0
 
 // This has already passed for a turn that's near when its repeat is submitted.

@@ -42,7 +42,7 @@ fn with_home(scene: fn()) {
   })
 }
 
-test "a week's turns are booked, skipped and undone" with scenarios {
+test "a week's turns are booked, skipped, undone and cancelled" with scenarios {
   with_home(() => {
     expect lines_of("submit week") == [
       "day 1 00:00:00  charge#1 is booked for day 1 06:00:00 to day 2 08:00:00",
@@ -77,6 +77,30 @@ test "a week's turns are booked, skipped and undone" with scenarios {
       "day 2 21:05:00    lamp will be restored once it's repaired",
       "day 3 07:00:00  coffee#6 sets plug to coffee",
       "day 3 07:00:00  coffee#9 is booked for day 4 07:00:00 to day 4 07:05:01",
+    ]
+    expect lines_of("stop coffee")
+      == ["day 3 07:02:00  coffee no longer repeats", "day 3 07:02:00  coffee#9 is cancelled"]
+    expect lines_of("plan") == [
+      "lamp",
+      "  day 3 21:00:00 to day 3 21:30:00  reading#7  dim",
+      "  day 3 21:30:00 to day 3 21:30:01  reading#7  off",
+      "  day 3 21:30:01 to day 3 21:40:01  dark#8     night-light",
+      "plug",
+      "  day 3 07:00:00 to day 3 07:05:00  coffee#6  coffee",
+      "  day 3 07:05:00 to day 3 07:05:01  coffee#6  off",
+      "reading repeats every wed,mon at 21:00:00",
+      "dark repeats every day at 21:00:00",
+    ]
+    expect lines_of("order") == [
+      "1  charge#1   done       day 1 06:00:00 to day 2 08:00:00",
+      "2  reading#2  done       day 1 21:00:00 to day 1 21:30:01",
+      "3  dark#3     done       day 1 21:30:01 to day 1 21:40:01",
+      "4  coffee#4   done       day 2 08:00:00 to day 2 08:05:01",
+      "5  coffee#6   running    day 3 07:00:00 to day 3 07:05:01",
+      "6  reading#7  waiting    day 3 21:00:00 to day 3 21:30:01",
+      "7  dark#8     waiting    day 3 21:30:01 to day 3 21:40:01",
+      "-  dark#5     undone     day 2 21:05:00, as lamp was down",
+      "-  coffee#9   cancelled  day 3 07:02:00",
     ]
   })
 }
@@ -184,5 +208,51 @@ test "turns past the end of the clock are skipped, and a run ends there" with sc
       "day 833999930995 12:00:00  late is skipped for day 833999930996 12:00:00, as it can't end by day 833999930997 12:00:00",
     ]
     expect lines_of("status")[0] == "day 833999930995 12:52:16"
+  })
+}
+
+test "a stop cancels each waiting turn, leaves one-offs alone, and frees the slots" with scenarios {
+  with_home(() => {
+    _ = submit("routine long\nset lamp on for 2h\n{nightly}routine dark\nset lamp on for 1h")
+    expect lines_of("stop dark") == [
+      "day 1 00:00:00  dark no longer repeats",
+      "day 1 00:00:00  dark#2 is cancelled",
+      "day 1 00:00:00  dark#3 is cancelled",
+    ]
+    _ = submit("routine read\nset lamp on for 1h")
+    expect lines_of("run") == [
+      "day 1 02:00:00  long#1 is done",
+      "day 1 02:00:00  read#5 sets lamp to on",
+      "day 1 03:00:00  read#5 is done",
+      "day 1 03:00:00  dark#4 sets lamp to on",
+      "day 1 04:00:00  dark#4 is done",
+    ]
+    expect lines_of("status")[0] == "day 1 04:00:00"
+  })
+}
+
+test "only a name that repeats can be stopped, and it may then repeat again" with scenarios {
+  with_home(() => {
+    _ = lines_of("submit week")
+    _ = lines_of("stop coffee")
+    for name in ["coffee", "charge", "tea"] {
+      expect_refusal("stop {name}", "{name} isn't repeating")
+    }
+
+    _ = submit("routine coffee every sat at 9:00\nset plug coffee for 5m")
+    expect lines_of("plan").last_items(3).map(line => line.cut(' ').0)
+      == ["reading", "dark", "coffee"]
+  })
+}
+
+test "a run that's playing ends once the last repeat is stopped and its turn is done"
+    with scenarios {
+  with_home(() => {
+    _ = submit(nightly)
+    process = start_command("home run --speed 600")
+    wait(1500ms)
+    _ = lines_of("stop dark")
+    expect process.wait_for_exit(5s) == 0
+    expect process.stdout() == "day 1 01:00:00  dark#1 is done\n"
   })
 }

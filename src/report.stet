@@ -37,6 +37,8 @@ fn describe(home: Home, what: Happening) -> Text {
     :repeats(name, timetable) => describe_repeat(name, timetable)
     :skipped(name, due, deadline) =>
       "{name} is skipped for {times.format(due)}, as it can't end by {times.format(deadline)}"
+    :stopped(name) => "{name} no longer repeats"
+    :cancelled(routine) => "{label(home, routine)} is cancelled"
   }
 }
 
@@ -85,13 +87,13 @@ pub fn versions(home: Home, number: Size) -> Text {
   "{device.name}, at first {device.initial}\n{slot_table(home, device.versions())}"
 }
 
-// The routines in their serial order, and then those that were undone.
+// The routines in their serial order, and then those that were undone or cancelled.
 pub fn order(home: Home) -> Text {
   serial = serial_order(home) else panic("a home is only saved if its devices agree")
   var rows = List<List<Text>>()
   for index, routine in serial { rows.push(order_row(home, "{index + 1}", routine)) }
   for routine, progress in home.progress {
-    if progress is :undone(_, _) { rows.push(order_row(home, "-", routine)) }
+    if progress.is_dropped() { rows.push(order_row(home, "-", routine)) }
   }
 
   unicode.format_table(rows, [:right])
@@ -105,6 +107,7 @@ fn order_row(home: Home, place: Str, number: Size) -> List<Text> {
     :running(_) => ("running", booked)
     :done => ("done", booked)
     :undone(at, cause) => ("undone", "{times.format(at)}, as {home.devices[cause].name} was down")
+    :cancelled(at) => ("cancelled", times.format(at))
   }
 
   [place, label(home, number), state, detail]
