@@ -1,14 +1,17 @@
 // Compares the engine with a slow model that shares none of its code. The model has no queues. It
-// tries every way to place a routine, moves a second at a time, and keeps one list of all writes.
+// tries every way to place a routine, moves a tick at a time, and keeps one list of all writes.
+// Among too many routines to try every way, it trusts the planner.
 import random
 import server/scenarios { CommandResult, power_loss, run_command }
+import ./device { Device }
 import ./fixtures { settings, small_home }
 import ./home { Change, Event, Happening, Home }
 import ./main
 import ./order
 import ./planner
-import ./routine { Request, Step }
+import ./routine { Request, Routine, Step, TimedStep }
 import ./times { end_of_clock }
+import ./timetable { Timetable, Weekday }
 
 type DeviceNumber = Int where 0 <= it <= 3
 type Length = Int where 1 <= it <= 6
@@ -16,12 +19,18 @@ type Delay = Int where 0 <= it <= 12
 
 data Want { device: DeviceNumber, length: Length }
 data Hold { device: Int, setting: Text, from: Int, to: Int }
-data Run { holds: List<Hold>, is_undone: Bool = false, is_done: Bool = false }
+
+// A cancelled turn counts as undone too.
+data Run { name: Text = "any", holds: List<Hold>, is_undone: Bool = false, is_done: Bool = false }
+
+data Repeat { name: Text, timetable: Timetable, steps: List<Step>, runs: List<Int> = [] }
 data Fault { device: Int, is_down: Bool, at: Int }
 
 type Model {
+  tick: Int = 1,  // Every time is a multiple of this many seconds.
   now: Int = 0,
   runs: List<Run> = [],
+  repeats: List<Repeat> = [],
   faults: List<Fault> = [],
   writes: List<(Int, Hold)> = [],
   is_down: [Bool; 4] = [false; 4],
@@ -46,7 +55,7 @@ fn Model.placements(self, not_before: Int, steps: [Step]) -> List<List<Hold>> {
     }
 
     for step in steps {
-      while ahead.any(hold => hold.device == step.device and hold.to > time) { time += 1 }
+      while ahead.any(hold => hold.device == step.device and hold.to > time) { time += @tick }
       mine.push(Hold {
         device: step.device,
         setting: step.setting,
@@ -116,7 +125,7 @@ fn Model.suffer(edit self, fault: Fault) {
   if @shown[fault.device] != stuck_at { @report(:restored(fault.device, @shown[fault.device])) }
 }
 
-// Does whatever is due in this second and hasn't been done.
+// Does whatever is due at this moment and hasn't been done, apart from booking turns.
 fn Model.settle(edit self) {
   for number in 0..@runs.size {
     edit run = @runs[number]
@@ -142,6 +151,10 @@ fn Model.settle(edit self) {
   }
 }
 
+fn Model.has_work(self) -> Bool {
+  not @faults.is_empty() or @runs.any(run => not run.is_undone and not run.is_done)
+}
+
 type Wants = List<Want> where 1 <= it.size <= 4
 
 type Action =
@@ -153,6 +166,25 @@ type Action =
 
 // The number of placements doubles with each routine, so past this many they aren't all tried.
 const max_searched = 7
+
+fn holds_of(routine: Routine) -> List<Hold> {
+  routine.steps.map(step => Hold {
+    device: step.device,
+    setting: step.setting,
+    from: step.start,
+    to: step.end,
+  })
+}
+
+fn Model.expect_earliest(self, not_before: Int, steps: [Step], holds: List<Hold>) {
+  if @runs.count(run => not run.is_undone) > max_searched { return }
+
+  options = @placements(not_before, steps)
+  expect options.has(holds)
+  for option in options {
+    for i, hold in holds { expect hold.from <= option[i].from }
+  }
+}
 
 fn act(edit home: Home, edit model: Model, action: Action) {
   reported_before = model.history.size
@@ -169,21 +201,8 @@ fn act(edit home: Home, edit model: Model, action: Action) {
 
       request = Request { name: "any", not_before: home.now + delay, steps }
       fitted = planner.fit(request, home.devices, home.routines)
-      holds = fitted.steps.map(step => Hold {
-        device: step.device,
-        setting: step.setting,
-        from: step.start,
-        to: step.end,
-      })
-
-      if model.runs.count(run => not run.is_undone) <= max_searched {
-        options = model.placements(model.now + delay, request.steps)
-        expect options.has(holds)
-        for option in options {
-          for i, hold in holds { expect hold.from <= option[i].from }
-        }
-      }
-
+      holds = holds_of(fitted)
+      model.expect_earliest(model.now + delay, request.steps, holds)
       model.report(:booked(model.runs.size))
       model.runs.push(Run { holds })
       :book(fitted)
@@ -205,8 +224,7 @@ fn act(edit home: Home, edit model: Model, action: Action) {
       :advance(home.now + seconds)
     }
     :run_out => {
-      while not model.faults.is_empty()
-          or model.runs.any(run => not run.is_undone and not run.is_done) {
+      while model.has_work() {
         model.now += 1
         model.settle()
       }
@@ -274,33 +292,44 @@ test "it matches over a long history" { check(random_actions(each(0..3), 300, ea
 
 const device_names: List<Text> = ["lamp", "plug", "tv", "fan"]
 
-fn clock(at: Int) -> Text { "day 1 00:{(at / 60).zero_pad(2)}:{(at % 60).zero_pad(2)}" }
+const day = 86_400
 
-fn label(run: Int) -> Text { "any#{run + 1}" }
+fn time_of_day(at: Int) -> Text {
+  [at % day / 3600, at % 3600 / 60, at % 60].map(part => part.zero_pad(2)).join(":")
+}
+
+fn clock(at: Int) -> Text { "day {at / day + 1} {time_of_day(at)}" }
+
+fn every_days_at(timetable: Timetable) -> Text {
+  :weekly(days) = timetable.days else return "every day at {time_of_day(timetable.time_of_day)}"
+  "every {days.map(weekday => weekday.name).join(",")} at {time_of_day(timetable.time_of_day)}"
+}
+
+fn Model.label(self, run: Int) -> Text { "{@runs[run].name}#{run + 1}" }
 
 fn Model.describe(self, what: Happening) -> Text {
   match what {
     :added(device) => "{device_names[device]} is added, set to off"
     :booked(run) => {
       holds = @runs[run].holds
-      "{label(run)} is booked for {clock(holds[0].from)} to {clock(holds[holds.size - 1].to)}"
+      "{@label(run)} is booked for {clock(holds[0].from)} to {clock(holds[holds.size - 1].to)}"
     }
     :set(run, step) => {
       hold = @runs[run].holds[step]
-      "{label(run)} sets {device_names[hold.device]} to {hold.setting}"
+      "{@label(run)} sets {device_names[hold.device]} to {hold.setting}"
     }
-    :finished(run) => "{label(run)} is done"
+    :finished(run) => "{@label(run)} is done"
     :failed(device) => "{device_names[device]} fails"
     :repaired(device) => "{device_names[device]} is repaired"
-    :undone(run, cause) => "{label(run)} is undone, as {device_names[cause]} is down"
+    :undone(run, cause) => "{@label(run)} is undone, as {device_names[cause]} is down"
     :restored(device, setting) => "  {device_names[device]} is restored to {setting}"
-    :kept(device, later) => "  {device_names[device]} is left as {label(later)} set it"
+    :kept(device, later) => "  {device_names[device]} is left as {@label(later)} set it"
     :restore_put_off(device) => "  {device_names[device]} will be restored once it's repaired"
-    :repeats(name, timetable) => "{name} repeats {timetable.format()}"
+    :repeats(name, timetable) => "{name} repeats {every_days_at(timetable)}"
     :skipped(name, due, next) =>
       "{name} is skipped for {clock(due)}, as it can't end by {clock(next)}"
     :stopped(name) => "{name} no longer repeats"
-    :cancelled(run) => "{label(run)} is cancelled"
+    :cancelled(run) => "{@label(run)} is cancelled"
   }
 }
 
@@ -317,7 +346,7 @@ fn Model.status(self) -> List<Text> {
     if @is_down[device] { line.add(" down") }
     for (run, hold) in @writes {
       if hold.device == device and @now < hold.to and not @runs[run].is_undone {
-        line.add(" held by {label(run)}")
+        line.add(" held by {@label(run)}")
       }
     }
 
@@ -349,6 +378,25 @@ fn rows_of(command: Str) -> List<Text> {
   run_command("home {command}").stdout.lines().map(line => line.words().list().join(" "))
 }
 
+// The order that's printed explains what each working device shows.
+fn expect_serial_order(model: Model) {
+  var serial: List<Text> = ["off", "off", "off", "off"]
+  rows = rows_of("order")
+  expect rows.size == model.runs.size
+  for place, row in rows[..model.runs.count(run => run.is_done)] {
+    number = List
+        .filled_by(model.runs.size, run => "{place + 1} {model.label(run)} ")
+        .find_where(start => row.starts_with(start))
+      else panic("no routine")
+    expect model.runs[number].is_done
+    for hold in model.runs[number].holds { serial[hold.device] = hold.setting }
+  }
+
+  for device in 0..4 {
+    expect model.is_down[device] or model.shown[device] == serial[device]
+  }
+}
+
 fn check_saved(actions: [Action]) {
   scenarios.run(main.main, autostart: false, () => {
     var home = small_home(), model = Model {}
@@ -365,24 +413,11 @@ fn check_saved(actions: [Action]) {
     }
 
     expect run_command("home history") == model.printed_from(0)
-
-    // The order that's printed explains what each working device shows.
-    var serial: List<Text> = ["off", "off", "off", "off"]
-    rows = rows_of("order")
-    expect rows.size == model.runs.size
-    for place, row in rows[..model.runs.count(run => run.is_done)] {
-      number = row.strip_prefix("{place + 1} any#")?.cut(' ').0.to_int() else panic("no routine")
-      expect model.runs[number - 1].is_done
-      for hold in model.runs[number - 1].holds { serial[hold.device] = hold.setting }
-    }
-
-    for device in 0..4 {
-      expect model.is_down[device] or model.shown[device] == serial[device]
-    }
+    expect_serial_order(model)
   })
 }
 
-// Few enough that the clock stays within its first hour.
+// Few enough to be quick.
 type Evening = List<Action> where it.size <= 20
 
 test "the command and its saved files match the model" (actions: Evening) with scenarios {
@@ -392,3 +427,212 @@ test "the command and its saved files match the model" (actions: Evening) with s
 test "they match on crowded evenings with failures" with scenarios {
   check_saved(random_actions(each(0..40), 20, true))
 }
+
+// The rest adds repeats. A tick is three hours here, so that ties are common and weeks go by.
+
+const long_tick = day / 8
+
+fn is_due(timetable: Timetable, at: Int) -> Bool {
+  names: [Str] = ["mon", "tue", "wed", "thu", "fri", "sat", "sun"]
+  at % day == timetable.time_of_day and match timetable.days {
+    :daily => true
+    :weekly(days) => days.any(weekday => weekday.name == names[at / day % 7])
+  }
+}
+
+fn next_due(timetable: Timetable, due: Int) -> Int {
+  var next = due + day
+  while not is_due(timetable, next) { next += day }
+  next
+}
+
+// Asks the planner, with queues that are built afresh from the model's runs.
+fn Model.place(self, not_before: Int, steps: [Step]) -> List<Hold> {
+  var devices = device_names.map(name => Device(name, "off")), booked = List<Routine>()
+  for number, run in @runs {
+    timed = run.holds.map(hold => TimedStep {
+      device: hold.device,
+      setting: hold.setting,
+      start: hold.from,
+      end: hold.to,
+    })
+
+    booked.push(Routine { name: run.name, steps: timed })
+    if run.is_undone { continue }
+    for step in timed { expect devices[step.device].reserve(step.slot(number)) }
+  }
+
+  holds = holds_of(planner.fit(Request { name: "any", not_before, steps }, devices, booked))
+  @expect_earliest(not_before, steps, holds)
+  holds
+}
+
+fn Model.book(edit self, name: Str, holds: List<Hold>) {
+  @report(:booked(@runs.size))
+  @runs.push(Run { name, holds })
+  @settle()
+}
+
+// Books or skips the repeat's turn, if it has one at this time.
+fn Model.offer_turn(edit self, number: Int, due: Int) {
+  Repeat { name, timetable, steps, .. } = copy @repeats[number]
+  if not is_due(timetable, due) { return }
+
+  holds = @place(due, steps)
+  next = next_due(timetable, due)
+  if holds.any(hold => hold.to > next) {
+    @report(:skipped(name, due, next))
+  } else {
+    @repeats[number].runs.push(@runs.size)
+    @book(name, holds)
+  }
+}
+
+fn Model.pass_tick(edit self) {
+  @now += @tick
+  @settle()
+  for number in 0..@repeats.size { @offer_turn(number, @now + day) }
+}
+
+// Returns false if it's refused.
+fn Model.start_repeat(edit self, repeat: Repeat) -> Bool {
+  if @repeats.any(other => other.name == repeat.name) { return false }
+  for due in 0..7 * day by long_tick {
+    if is_due(repeat.timetable, due)
+        and due + repeat.steps.sum(step => step.duration) > next_due(repeat.timetable, due) {
+      return false
+    }
+  }
+
+  @report(:repeats(repeat.name, repeat.timetable))
+  @repeats.push(repeat)
+  now = @now
+  for due in now..=now + day by long_tick { @offer_turn(@repeats.size - 1, due) }
+  true
+}
+
+// Returns false if it's refused.
+fn Model.stop_repeat(edit self, name: Str) -> Bool {
+  repeat = @repeats.remove(@repeats.find_where(repeat => repeat.name == name) else return false)
+  @report(:stopped(name))
+  for run in repeat.runs {
+    if @runs[run].is_undone or @writes.any(write => write.0 == run) { continue }
+    @runs[run].is_undone = true
+    @report(:cancelled(run))
+  }
+
+  true
+}
+
+// One-offs are called "any" too.
+type Name = any | b | c
+type TickOfDay = Int where 0 <= it <= 7
+type SomeDays = List<Weekday> where it.size <= 7  // Every day, if it's empty.
+
+type Wish = plain(Action) | repeat(Name, SomeDays, TickOfDay, Wants) | stop(Name)
+
+fn long_steps(wants: Wants, tag: Str) -> List<Step> {
+  List.filled_by(wants.size, i => Step {
+    device: wants[i].device,
+    setting: "{tag}.{i}",
+    duration: wants[i].length * long_tick,
+  })
+}
+
+fn submit_steps(heading: Str, steps: [Step]) -> CommandResult {
+  lines = steps.map(step => "set {device_names[step.device]} {step.setting} for {step.duration}s")
+  run_command("home submit -", input: "routine {heading}\n{lines.join("\n")}")
+}
+
+// Gives the wish to the command and to the model. Returns the command's result, and whether the
+// model accepted it.
+fn grant(edit model: Model, wish: Wish) -> (CommandResult, Bool) {
+  tag = "v{model.history.size}"
+  match wish {
+    :repeat(name, days, tick, wants) => {
+      timetable = Timetable {
+        days: if days.is_empty() { :daily } else { :weekly(days) },
+        time_of_day: tick * long_tick,
+      }
+
+      steps = long_steps(wants, tag)
+      (
+        submit_steps("{name.name} {every_days_at(timetable)}", steps),
+        Set.of(days).size == days.size
+          and model.start_repeat(Repeat { name: name.name, timetable, steps }),
+      )
+    }
+    :stop(name) => (run_command("home stop {name.name}"), model.stop_repeat(name.name))
+    :plain(:submit(delay, wants)) => {
+      steps = long_steps(wants, tag)
+      model.book("any", model.place(model.now + delay * long_tick, steps))
+      (submit_steps("any at +{delay * long_tick}s", steps), true)
+    }
+    :plain(:break_down(device, delay) | :repair(device, delay)) => {
+      is_down = wish is :plain(:break_down(_, _))
+      model.faults.push(Fault { device, is_down, at: model.now + delay * long_tick })
+      model.settle()
+      verb = if is_down { "fail" } else { "repair" }
+      (run_command("home {verb} {device_names[device]} --at +{delay * long_tick}s"), true)
+    }
+    :plain(:pass(ticks)) => {
+      for _ in 0..ticks { model.pass_tick() }
+      (run_command("home run --until +{ticks * long_tick}s"), true)
+    }
+    :plain(:run_out) => {
+      while model.repeats.is_empty() and model.has_work() { model.pass_tick() }
+      (run_command("home run"), model.repeats.is_empty())
+    }
+  }
+}
+
+fn check_wishes(wishes: [Wish]) {
+  scenarios.run(main.main, autostart: false, () => {
+    var model = Model { tick: long_tick }
+    for device in 0..4 { model.report(:added(device)) }
+    expect run_command("home add lamp=off plug=off tv=off fan=off") == model.printed_from(0)
+
+    ending: List<Wish> = [:plain(:pass(12)), :stop(:any), :stop(:b), :stop(:c), :plain(:run_out)]
+    for wish in wishes + ending {
+      reported_before = model.history.size
+      (result, is_accepted) = grant(edit model, wish)
+      if is_accepted {
+        expect result == model.printed_from(reported_before)
+      } else {
+        expect result.exit_code == 1 and result.stdout == ""
+      }
+
+      power_loss()
+      expect rows_of("status") == model.status()
+    }
+
+    expect run_command("home history") == model.printed_from(0)
+    expect_serial_order(model)
+  })
+}
+
+fn random_wishes(seed: Int, count: Int) -> List<Wish> {
+  var rng = random.new(u64(seed)), wishes = List<Wish>()
+  for action in random_actions(seed, count, seed % 2 == 0) {
+    name = Name.all[rng.below(3)]
+    if action is :submit(_, wants) and rng.below(3) > 0 {
+      var days = copy Weekday.all[..]
+      rng.shuffle(edit days)
+      days.truncate(rng.below(2) * rng.below(8))
+      wishes.push(:repeat(name, days, rng.below(8), wants.first_items(1 + rng.below(3))))
+    } else {
+      wishes.push(:plain(action))
+    }
+
+    if rng.below(3) == 0 { wishes.push(:plain(:pass(rng.below(13)))) }
+    if rng.below(8) == 0 { wishes.push(:stop(name)) }
+  }
+
+  wishes
+}
+
+type Wishes = List<Wish> where it.size <= 20
+
+test "repeats match the model" (wishes: Wishes) with scenarios { check_wishes(wishes) }
+
+test "they match over crowded weeks" with scenarios { check_wishes(random_wishes(each(0..40), 30)) }
