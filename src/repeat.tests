@@ -1,5 +1,7 @@
 // These tests give repeats to the real command, on a simulated machine.
-import server/scenarios { CommandResult, run_command, start_command, wait }
+import server/scenarios {
+  CommandResult, check_all_or_nothing, check_concurrent, run_command, start_command, wait,
+}
 import ./main
 
 const week = """
@@ -255,4 +257,73 @@ test "a run that's playing ends once the last repeat is stopped and its turn is 
     expect process.wait_for_exit(5s) == 0
     expect process.stdout() == "day 1 01:00:00  dark#1 is done\n"
   })
+}
+
+// Gives the home and its twin the week's routines, and runs the twin for a week without a break.
+fn with_twin(scene: fn()) {
+  with_home(() => {
+    _ = run_command("twin add lamp=off plug=off")
+    for command in [
+      "submit week",
+      "fail lamp --at 'day 2 21:05'",
+      "repair lamp --at 'day 4 9:00'",
+    ] {
+      for home in ["home", "twin"] { expect run_command("{home} {command}").exit_code == 0 }
+    }
+
+    expect run_command("twin run --until 'day 8 00:00'").exit_code == 0
+    scene()
+    _ = lines_of("run --until 'day 8 00:00'")
+    for view in ["history", "plan", "order", "status"] {
+      expect run_command("home {view}") == run_command("twin {view}")
+    }
+  })
+}
+
+test "a week is the same in many runs, even if they stop just as a turn is booked" with scenarios {
+  with_twin(() => {
+    for day in 1..=7 {
+      for clock in ["06:59:59", "07:00", "07:00", "21:00", "21:00:01"] {
+        _ = lines_of("run --until 'day {day} {clock}'")
+      }
+    }
+  })
+}
+
+test "whatever fails while repeats play, each turn is still taken once" with scenarios {
+  set_time_limit(120s)
+  with_twin(() => {
+    printed = simulate(() => run_command("home run --speed 200000 --until 'day 8 00:00'")).stdout
+    expect run_command("home history").stdout.contains(printed)
+  })
+}
+
+test "two runs that play at once take each turn once between them" with scenarios {
+  with_twin(() => {
+    first = start_command("home run --speed 25200 --until 'day 8 00:00'")
+    second = start_command("home run --speed 50000 --until 'day 8 00:00'")
+    expect first.wait_for_exit(1m) == 0 and second.wait_for_exit(1m) == 0
+    expect first.stdout().contains("is booked") and second.stdout().contains("is booked")
+  })
+}
+
+const writers: List<Text> = ["home submit nightly", "home stop dark", "home run --until +2d"]
+const reads: List<Text> = ["home plan", "home history"]
+
+fn with_writers(scene: fn()) {
+  with_home(() => {
+    scenarios.write_file("nightly", "routine night every day at 0:00\nset lamp off for 1h")
+    _ = lines_of("submit week")
+    scene()
+  })
+}
+
+test "whatever fails, a command on repeats is done wholly or not at all" with scenarios {
+  set_time_limit(120s)
+  with_writers(() => check_all_or_nothing(each(writers), reads: reads))
+}
+
+test "two commands on repeats act as if one ran after the other" with scenarios {
+  set_time_limit(120s)
+  with_writers(() => check_concurrent(each(writers), each(writers), reads: reads))
 }
