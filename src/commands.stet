@@ -1,9 +1,10 @@
 // Checks what a user asks for, and turns it into changes.
-import ./home { Change, Health, Home }
+import ./home { Change, Health, Home, fits_in, suits }
 import ./order { devices_agree }
 import ./planner
 import ./refusal { Refusal }
-import ./routine { Request }
+import ./repeat { Repeating }
+import ./routine { Request, TimedStep }
 import ./routine_file { is_word }
 import ./store { Transaction }
 import ./times
@@ -29,9 +30,13 @@ pub fn add_device(edit transaction: Transaction, description: Str) {
 // Books each routine in the text, or starts it repeating, in the order that they're written.
 pub fn submit(edit transaction: Transaction, text: Str) {
   claim if devices_agree(old transaction.home) { devices_agree(transaction.home) }
+  claim if (old transaction.home).is_booked_up() { transaction.home.is_booked_up() }
 
   now = transaction.home.now
   for entry in routine_file.parse(text, now, name => transaction.home.find_device(name)) {
+    invariant if devices_agree(old transaction.home) { devices_agree(transaction.home) }
+    invariant transaction.home.now == now
+
     match entry {
       :once(request) => {
         routine = planner.fit(
@@ -56,7 +61,15 @@ pub fn submit(edit transaction: Transaction, text: Str) {
 
 // Books or skips each turn whose booking time comes by `until`, with the clock at that time.
 fn take_turns(edit transaction: Transaction, until: Size) {
+  proved require until >= transaction.home.now
+  claim if devices_agree(old transaction.home) { devices_agree(transaction.home) }
+  claim old transaction.home.now <= transaction.home.now <= until
+  claim every _, repeating in transaction.home.repeats { repeating.booking_time() > until }
+
   while first_to_book(transaction.home) is some((name, time)) and time <= until {
+    invariant if devices_agree(old transaction.home) { devices_agree(transaction.home) }
+    invariant old transaction.home.now <= transaction.home.now <= until
+
     if time > transaction.home.now { transaction.apply(:advance(time)) }
     transaction.apply(book_or_skip(transaction.home, name))
   }
@@ -64,6 +77,12 @@ fn take_turns(edit transaction: Transaction, until: Size) {
 
 // Returns the repeat whose turn is booked next, and when. The oldest wins a tie.
 fn first_to_book(home: Home) -> (Text, Int)? {
+  claim match result {
+    some((name, time)) => home.repeats.get(name)?.booking_time() == time
+      and every _, other in home.repeats { time <= other.booking_time() }
+    none => home.repeats.is_empty()
+  }
+
   var first: (Text, Int)? = none
   for name, repeating in home.repeats {
     if first is some((_, time)) and time <= repeating.booking_time() { continue }
@@ -76,11 +95,34 @@ fn first_to_book(home: Home) -> (Text, Int)? {
 // A turn that would run past the end of the clock is skipped, like any other that can't end in
 // time.
 fn book_or_skip(home: Home, name: Str) -> Change {
+  proved require home.repeats.get(name) is some(awaited) and awaited.booking_time() <= home.now
+  claim suits(result, home)
+
+  // The turn has the repeat's steps, and is only skipped if there's no way for it to end in time.
+  claim match result {
+    :book_turn(turn) => turn.name == name and is_turn_of(home.repeats[name], turn.steps)
+    :skip_turn(skipped) => skipped == name and every steps: List<TimedStep> {
+      not (is_turn_of(home.repeats[name], steps) and fits_in(steps, home.devices))
+    }
+    else => false
+  }
+
   repeating = home.repeats[name]
   not_before = Size.of(repeating.due) else return :skip_turn(name)
   request = Request { name, not_before, steps: repeating.steps }
   turn = planner.fit(request, home.devices, home.routines) catch _ { return :skip_turn(name) }
   if turn.end() <= repeating.deadline() { :book_turn(turn) } else { :skip_turn(name) }
+}
+
+// The steps are the repeat's own, and lie between its next turn's due time and the one after.
+spec fn is_turn_of(repeating: Repeating, steps: [TimedStep]) -> Bool {
+  steps.size == repeating.steps.size and every i, timed in steps {
+    timed.device == repeating.steps[i].device
+      and timed.setting == repeating.steps[i].setting
+      and timed.end - timed.start == repeating.steps[i].duration
+      and timed.start >= (if i == 0 { repeating.due } else { steps[i - 1].end })
+      and every at in repeating.due + 1..timed.end { not repeating.timetable.is_due(at) }
+  }
 }
 
 pub fn stop_repeat(edit transaction: Transaction, name: Str) {
@@ -115,6 +157,8 @@ pub fn require_bound(home: Home, stop: Size?, max_seconds: Size) {
 
 // Moves the clock toward a run's stop, by at most `max_seconds`.
 pub fn run(edit transaction: Transaction, stop: Size?, max_seconds: Size = times.end_of_clock) {
+  claim if succeeds { transaction.home.is_booked_up() }
+
   require_bound(transaction.home, stop, max_seconds)
   now = transaction.home.now
   until: Size = match stop {

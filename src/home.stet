@@ -83,6 +83,12 @@ pub type Home {
   }
   // No step has started early, and none is overdue.
   claim keeps_time(@routines, @progress, @now)
+  // The clock never passes a turn that hasn't been booked or skipped.
+  claim every _, repeating in @repeats {
+    repeating.due >= @now
+      and every step in repeating.steps { step.device < @devices.size }
+      and every turn in repeating.turns { turn < @routines.size }
+  }
   // The agenda has each running routine's next work, and no other work of a routine's.
   claim every number, progress in @progress {
     if progress is :running(count) {
@@ -135,7 +141,21 @@ pub fn Home.apply(edit self, change: Change) -> List<Event> {
 
   // Booked times never move, and a dropped routine never comes back.
   claim follows_from(old self, self, change)
-  claim if change is :book(_) { @now == old @now }
+  claim match change {
+    :advance(to) => @now == to
+    :run_plan(limit) => @now <= limit
+    else => @now == old @now
+  }
+
+  // A repeat's turns are taken in order, each once, and none before its booking time or after it.
+  claim takes_turns_in_order(old self, @repeats, change)
+  claim if @now > old @now {
+    every _, repeating in @repeats { @now <= repeating.due - 86_400 }
+  }
+
+  // A stop cancels just its repeat's turns that haven't started, and they never do start.
+  claim cancels_just(turns_stopped_by(change, old @repeats), old @progress, @progress)
+  claim every event in result { is_not_cancelled(event.what, @progress) }
 
   // Until a device is told to fail, no routine is undone.
   claim if (old self).is_trouble_free() and change is not :set_health(_, :down, _) {
@@ -166,20 +186,37 @@ pub fn Home.apply(edit self, change: Change) -> List<Event> {
     reject("the clock waits for each turn to be booked or skipped")
   }
 
+  events.append(@carry_out_until(until))
+  if change is :advance(_) or @next_due() is not none { @move_clock(until) }
+  events
+}
+
+// Does all the work that's due by `until`, and leaves the clock at the last of it.
+fn Home.carry_out_until(edit self, until: Size) -> List<Event> {
+  proved require @now <= until and every _, repeating in @repeats { until <= repeating.due }
+  claim old @now <= @now <= until and if @next_due() is some(time) { time > until }
+  claim @routines == old @routines and identical(@repeats, old @repeats)
+  claim revives_none(old @progress, @progress) and cancels_just([], old @progress, @progress)
+  claim every event in result { is_on_time(event, @routines) }
+  claim every event in result { is_not_cancelled(event.what, @progress) }
+  claim if (old self).is_trouble_free() { @is_trouble_free() }
+  claim if (old self).holds_only_working() { @holds_only_working() }
+  claim keeps_first_settings(old @devices, @devices)
+
+  var events = List<Event>()
   while @next_due() is some(time) and time <= until {
-    invariant follows_from(old self, self, change)
+    invariant old @now <= @now <= until and @routines == old @routines
+    invariant revives_none(old @progress, @progress) and cancels_just([], old @progress, @progress)
+    invariant every event in events { is_on_time(event, @routines) }
+    invariant every event in events { is_not_cancelled(event.what, @progress) }
+    invariant if (old self).is_trouble_free() { @is_trouble_free() }
     invariant if (old self).holds_only_working() { @holds_only_working() }
     invariant keeps_first_settings(old @devices, @devices)
-    invariant @now <= until and every event in events { is_on_time(event, @routines) }
-    invariant if (old self).is_trouble_free() and change is not :set_health(_, :down, _) {
-      @is_trouble_free()
-    }
 
     @move_clock(time)
     for what in @carry_out_next() { events.push(@event(what)) }
   }
 
-  if change is :advance(_) or @next_due() is not none { @move_clock(until) }
   events
 }
 
@@ -188,6 +225,7 @@ fn reject(rule: Str) -> never { panic("a change doesn't suit the home: {rule}") 
 
 fn Home.move_clock(edit self, to: Size) {
   proved require @now <= to and if @next_due() is some(time) { to <= time }
+  proved require every _, repeating in @repeats { to <= repeating.due }
 
   @now = to
 }
@@ -293,12 +331,25 @@ fn Home.awaits_turn(self, name: Str) -> Bool {
 }
 
 fn Home.stop_repeat(edit self, name: Str) -> List<Happening> {
+  claim before reject(_) { not (old @repeats).has(name) }
+  claim not @repeats.has(name)
+  claim every other: Text {
+    other == name or @repeats.get(other) == (old @repeats).get(other)
+  }
+
+  claim (old @repeats).get(name) is some(stopped) and has_cancelled(stopped.turns, old self, self)
+  claim every what in result { what is not :set(_, _) }
+
   if not @repeats.has(name) { reject("only a repeat can be stopped") }
 
-  waiting = @repeats[name].turns.filter(turn => @progress[turn] is :running(0))
+  turns = copy @repeats[name].turns
   @repeats.retain((other, _) => other != name)
   var happened: List<Happening> = [:stopped(name)]
-  for turn in waiting {
+  for at, turn in turns {
+    invariant has_cancelled(turns[..at], old self, self)
+    invariant every what in happened { what is not :set(_, _) }
+
+    if @progress[turn] is not :running(0) { continue }
     @cancel(turn)
     happened.push(:cancelled(turn))
   }
@@ -309,6 +360,8 @@ fn Home.stop_repeat(edit self, name: Str) -> List<Happening> {
 // Frees the slots of a routine that hasn't started. It has set nothing, so nothing is restored.
 fn Home.cancel(edit self, routine: Size) {
   proved require @progress.get(routine) is some(:running(0))
+  claim @progress == (old @progress).with_item_at(routine, :cancelled(@now))
+  claim only_drops_queued(old self, self)
 
   (key, _) = next_work(@routines[routine], routine, 0)
   _ = @agenda.remove(key)
@@ -336,8 +389,9 @@ fn Home.steps_started(self, routine: Size) -> Size {
 fn Home.carry_out_next(edit self) -> List<Happening> {
   proved require @next_due() == @now
   claim @now == old @now and @routines == old @routines
-  claim revives_none(old @progress, @progress)
+  claim revives_none(old @progress, @progress) and cancels_just([], old @progress, @progress)
   claim every what in result { is_on_time(Event { at: @now, what }, @routines) }
+  claim every what in result { is_not_cancelled(what, @progress) }
   claim if (old self).is_trouble_free() { @is_trouble_free() }
   claim if (old self).holds_only_working() { @holds_only_working() }
   claim keeps_first_settings(old @devices, @devices)
@@ -361,8 +415,10 @@ fn Home.start_step(edit self, routine: Size) -> List<Happening> {
   proved require @agenda.first() is some(entry)
     and entry.key.0 == @now
     and entry.value == :step(routine)
-  claim revives_none(old @progress, @progress)
+  claim revives_none(old @progress, @progress) and cancels_just([], old @progress, @progress)
   claim every what in result { is_on_time(Event { at: @now, what }, @routines) }
+  claim every what in result { is_not_cancelled(what, @progress) }
+  claim if (old self).is_trouble_free() { @is_trouble_free() }
   claim if (old self).holds_only_working() { @holds_only_working() }
 
   step = @steps_started(routine)
@@ -383,7 +439,7 @@ fn Home.start_step(edit self, routine: Size) -> List<Happening> {
 
 fn Home.break_down(edit self, device: Size) -> List<Happening> {
   proved require device < @devices.size
-  claim revives_none(old @progress, @progress)
+  claim revives_none(old @progress, @progress) and cancels_just([], old @progress, @progress)
   claim every what in result { what is not :set(_, _) }
   claim if (old self).holds_only_working() { @holds_only_working() }
 

@@ -94,7 +94,7 @@ pub spec fn suits(change: Change, home: Home) -> Bool {
       and every step in repeat.steps { step.device < home.devices.size }
     :book_turn(routine) => can_book(routine, home)
       and home.awaits_turn(routine.name)
-      and home.repeats[routine.name].allows(routine)
+      and home.repeats[routine.name].spans(routine.start(), routine.end())
     :skip_turn(name) => home.awaits_turn(name)
     :stop_repeat(name) => home.repeats.has(name)
   }
@@ -141,7 +141,7 @@ spec fn has_gaps_for(devices: [Device], steps: [TimedStep]) -> Bool {
 
 pub spec fn follows_from(before: Home, after: Home, change: Change) -> Bool {
   revives_none(before.progress, after.progress)
-    and if change is :book(routine) {
+    and if change is :book(routine) | :book_turn(routine) {
       after.routines == before.routines + [routine]
     } else {
       after.routines == before.routines
@@ -151,6 +151,84 @@ pub spec fn follows_from(before: Home, after: Home, change: Change) -> Bool {
 spec fn revives_none(before: [Progress], after: [Progress]) -> Bool {
   every routine in 0..before.size {
     if is_live(after, routine) { is_live(before, routine) }
+  }
+}
+
+// Only a change that names a repeat affects it.
+spec fn takes_turns_in_order(before: Home, after: Map<Text, Repeating>, change: Change) -> Bool {
+  every name: Text {
+    match change {
+      :start_repeat(repeat) if repeat.name == name => after.get(name) is some(started)
+        and not before.repeats.has(name)
+        and started.timetable == repeat.timetable
+        and started.steps == repeat.steps
+        and started.turns.size == 0
+        and repeat.timetable.is_first_from(before.now, started.due)
+      :book_turn(turn) if turn.name == name => before.repeats.get(name) is some(was)
+        and after.get(name) is some(next)
+        and takes_one_turn(was, next, before.now)
+        and next.turns == was.turns + [before.routines.size]
+        and every step in turn.steps { was.due <= step.start and step.end <= next.due }
+      :skip_turn(skipped) if skipped == name => before.repeats.get(name) is some(was)
+        and after.get(name) is some(next)
+        and takes_one_turn(was, next, before.now)
+        and next.turns == was.turns
+      :stop_repeat(stopped) if stopped == name => not after.has(name)
+      else => after.get(name) == before.repeats.get(name)
+    }
+  }
+}
+
+spec fn takes_one_turn(before: Repeating, after: Repeating, now: Int) -> Bool {
+  before.due <= now + 86_400
+    and before.timetable.is_first_from(before.due + 1, after.due)
+    and after.timetable == before.timetable
+    and after.steps == before.steps
+}
+
+// No turn that's due within 24 hours is still to be booked or skipped.
+pub spec fn Home.is_booked_up(self) -> Bool {
+  every _, repeating in @repeats { repeating.due > @now + 86_400 }
+}
+
+spec fn turns_stopped_by(change: Change, repeats: Map<Text, Repeating>) -> [Size] {
+  if change is :stop_repeat(name) and repeats.get(name) is some(stopped) {
+    stopped.turns
+  } else {
+    []
+  }
+}
+
+// Those of the turns that were waiting to start are cancelled, and no other routine is.
+spec fn cancels_just(turns: [Size], before: [Progress], after: [Progress]) -> Bool {
+  before.size <= after.size and every number, progress in after {
+    (progress is :cancelled(_))
+      == (before.get(number) is some(:cancelled(_))
+        or (before.get(number) is some(:running(0)) and turns.has(number)))
+  }
+}
+
+spec fn has_cancelled(turns: [Size], before: Home, after: Home) -> Bool {
+  only_drops_queued(before, after)
+    and after.progress.size == before.progress.size
+    and every number, was in before.progress {
+      after.progress[number]
+        == if was is :running(0) and turns.has(number) { :cancelled(before.now) } else { was }
+    }
+}
+
+// The clock, the booked times and all that the devices have done are as they were.
+spec fn only_drops_queued(before: Home, after: Home) -> Bool {
+  after.now == before.now
+    and after.routines == before.routines
+    and keeps_first_settings(before.devices, after.devices)
+    and (if before.is_trouble_free() { after.is_trouble_free() })
+    and if before.holds_only_working() { after.holds_only_working() }
+}
+
+spec fn is_not_cancelled(what: Happening, progress: [Progress]) -> Bool {
+  if what is :set(routine, _) {
+    routine < progress.size and progress[routine] is not :cancelled(_)
   }
 }
 

@@ -222,16 +222,19 @@ pub proof fn nothing_to_disagree_on(home: Home) {
 // No change makes the devices disagree, as long as a booking comes from the planner.
 pub proof fn still_agree(before: Home, after: Home, change: Change) {
   require devices_agree(before) and follows_from(before, after, change)
-  require if change is :book(routine) { fits_in(routine.steps, before.devices) }
+  require if change is :book(routine) | :book_turn(routine) {
+    fits_in(routine.steps, before.devices)
+  }
+
   claim devices_agree(after)
 
-  steps = if change is :book(routine) { routine.steps[..] } else { [] }
+  steps = if change is :book(routine) | :book_turn(routine) { routine.steps[..] } else { [] }
   prove only_gains(before.devices, after.devices, before.routines.size, steps) by {
     slots_carry_over(before, after, change)
   }
 
   // A change that books nothing is like a booking with no steps.
-  prove if change is not :book(_) { goes_between(steps, before.devices, []) }
+  prove if change is not :book(_) | :book_turn(_) { goes_between(steps, before.devices, []) }
   prove every ranking: Ranking {
     every is_ahead: List<Bool> {
       if is_respected(ranking, before.devices) and goes_between(steps, before.devices, is_ahead) {

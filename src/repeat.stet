@@ -22,5 +22,12 @@ pub fn Repeating.booking_time(self) -> Int { @due - notice }
 pub fn Repeating.deadline(self) -> DueTime { @timetable.next_after(@due) }
 
 pub fn Repeating.allows(self, turn: Routine) -> Bool {
+  claim result == @spans(turn.start(), turn.end())
+
   @due <= turn.start() and turn.end() <= @deadline()
+}
+
+// This starts no sooner than the turn is due, and no other turn is due before it ends.
+pub spec fn Repeating.spans(self, start: Int, end: Int) -> Bool {
+  @due <= start and every at in @due + 1..end { not @timetable.is_due(at) }
 }

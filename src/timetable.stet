@@ -47,11 +47,28 @@ pub fn Timetable.format(self) -> Text {
   "every {days} at {times.format_time_of_day(@time_of_day)}"
 }
 
+pub spec fn Timetable.is_due(self, at: Int) -> Bool {
+  at % 86_400 == @time_of_day and match @days {
+    :daily => true
+    :weekly(weekdays) => any weekday in weekdays { Int(weekday) == at / 86_400 % 7 }
+  }
+}
+
+// A turn is due at `due`, and none is from `from` until then.
+pub spec fn Timetable.is_first_from(self, from: Int, due: Int) -> Bool {
+  from <= due and @is_due(due) and every at in from..due { not @is_due(at) }
+}
+
 // Returns when the first turn is due, from this very moment on.
 pub fn Timetable.first_from(self, from: DueTime) -> DueTime {
+  claim @is_first_from(from, result)
+
   var due = from + (@time_of_day - from).floor_mod(seconds_per_day)
   while @days is :weekly(weekdays)
       and not weekdays.any(weekday => Int(weekday) == due / seconds_per_day % 7) {
+    invariant from <= due and due % seconds_per_day == @time_of_day
+    invariant every at in from..due { not @is_due(at) }
+
     due += seconds_per_day
   }
 

@@ -25,7 +25,7 @@ proof fn slots_carry_over(before: Home, after: Home, change: Change) {
     before.devices,
     after.devices,
     before.routines.size,
-    if change is :book(routine) { routine.steps[..] } else { [] },
+    if change is :book(routine) | :book_turn(routine) { routine.steps[..] } else { [] },
   )
 }
 
