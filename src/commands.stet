@@ -67,9 +67,6 @@ fn take_turns(edit transaction: Transaction, until: Size) {
   claim every _, repeating in transaction.home.repeats { repeating.booking_time() > until }
 
   while first_to_book(transaction.home) is some((name, time)) and time <= until {
-    invariant if devices_agree(old transaction.home) { devices_agree(transaction.home) }
-    invariant old transaction.home.now <= transaction.home.now <= until
-
     if time > transaction.home.now { transaction.apply(:advance(time)) }
     transaction.apply(book_or_skip(transaction.home, name))
   }

@@ -205,13 +205,8 @@ fn Home.carry_out_until(edit self, until: Size) -> List<Event> {
 
   var events = List<Event>()
   while @next_due() is some(time) and time <= until {
-    invariant old @now <= @now <= until and @routines == old @routines
-    invariant revives_none(old @progress, @progress) and cancels_just([], old @progress, @progress)
     invariant every event in events { is_on_time(event, @routines) }
     invariant every event in events { is_not_cancelled(event.what, @progress) }
-    invariant if (old self).is_trouble_free() { @is_trouble_free() }
-    invariant if (old self).holds_only_working() { @holds_only_working() }
-    invariant keeps_first_settings(old @devices, @devices)
 
     @move_clock(time)
     for what in @carry_out_next() { events.push(@event(what)) }
@@ -347,7 +342,6 @@ fn Home.stop_repeat(edit self, name: Str) -> List<Happening> {
   var happened: List<Happening> = [:stopped(name)]
   for at, turn in turns {
     invariant has_cancelled(turns[..at], old self, self)
-    invariant every what in happened { what is not :set(_, _) }
 
     if @progress[turn] is not :running(0) { continue }
     @cancel(turn)

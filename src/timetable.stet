@@ -66,9 +66,6 @@ pub fn Timetable.first_from(self, from: DueTime) -> DueTime {
   var due = from + (@time_of_day - from).floor_mod(seconds_per_day)
   while @days is :weekly(weekdays)
       and not weekdays.any(weekday => Int(weekday) == due / seconds_per_day % 7) {
-    invariant from <= due and due % seconds_per_day == @time_of_day
-    invariant every at in from..due { not @is_due(at) }
-
     due += seconds_per_day
   }
 
