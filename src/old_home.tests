@@ -10,15 +10,31 @@ const commit: [u8] = embed "../test/old_home/commit"
 // Each command is on a line that starts with "$ ", and is followed by what it prints.
 const transcript: Str = embed "../test/old_home/shows.txt"
 
-test "a home that was saved earlier keeps its past, and goes on with its plan" with scenarios {
-  files: [(Str, [u8])] = [("home/journal", journal), ("home/commit", commit)]
+fn check_home(files: [(Str, [u8])], shows: Str, commands: Int) {
   scenarios.run(main.main, autostart: false, files: files, () => {
-    exchanges = transcript.trim_prefix("$ ").split_text("$ ").list()
-    expect exchanges.size == 12
+    exchanges = shows.trim_prefix("$ ").split_text("$ ").list()
+    expect exchanges.size == commands
     for exchange in exchanges {
       (command, printed) = exchange.cut('\n')
       expect run_command("home {command}")
         == CommandResult { exit_code: 0, stdout: printed else "" }
     }
   })
+}
+
+test "a home that was saved earlier keeps its past, and goes on with its plan" with scenarios {
+  check_home([("home/journal", journal), ("home/commit", commit)], transcript, 12)
+}
+
+// This one was saved by the first release that had repeats.
+const repeating_journal: [u8] = embed "../test/repeating_home/journal"
+const repeating_commit: [u8] = embed "../test/repeating_home/commit"
+const repeating_transcript: Str = embed "../test/repeating_home/shows.txt"
+
+test "so does one with repeats" with scenarios {
+  check_home(
+    [("home/journal", repeating_journal), ("home/commit", repeating_commit)],
+    repeating_transcript,
+    6,
+  )
 }
