@@ -38,11 +38,12 @@ commands from a second terminal while it plays.
 |-|-|
 | `add NAME=SETTING...` | Adds devices, and makes the home if it's new |
 | `submit FILE` | Books all the routines in a file, or none. `-` is standard input |
+| `stop NAME` | Stops a routine repeating, and cancels its turns that haven't started |
 | `run [--until TIME] [--speed N]` | Carries out the plan, at once or at N seconds a second |
 | `fail DEVICE [--at TIME]` | Makes a device fail |
 | `repair DEVICE [--at TIME]` | Makes it work again |
 | `status` | Shows the clock, and each device's setting and holder |
-| `plan` | Shows each device's queue, and the failures and repairs to come |
+| `plan` | Shows each device's queue, the failures and repairs to come, and the repeats |
 | `order` | Shows the one order that all the devices agree on |
 | `versions DEVICE` | Shows the stored settings that an undo could go back to |
 | `history` | Shows all that has happened |
@@ -63,12 +64,40 @@ damaged home, and 5 if only the output was lost, or 141 if its pipe was closed. 
 a change is either saved whole or not at all, so look at `history` before you submit the same file
 again.
 
+## Repeats
+
+    routine bedtime every day at 22:00
+      set lamp off for 1s
+    routine reading every wed,mon at 21:00:30
+      set lamp dim for 30m
+
+The days are `day`, or different names from mon, tue, wed, thu, fri, sat and sun, joined by commas.
+Day 1 is a Monday. The file is refused if the name already repeats, or if the steps add up to more
+than the shortest time between two turns. A one-off may share a repeat's name.
+
+A turn is due at each such time, from the very moment that it's submitted. It's booked 24 hours
+before it's due, or by `submit` if it's already that near. From then on it's an ordinary routine
+with a number of its own, and if it's undone, later turns still come. A turn that couldn't end by
+the time the next is due is skipped, and isn't tried again.
+
+`stop bedtime` ends the repeat, and cancels its turns that are still waiting to start. Their slots
+are free for later bookings, and `order` lists them among the undone. A turn that has started
+carries on, and the name may repeat again.
+
+While anything repeats, the plan never runs out. So `run` then needs `--until` at most 366 days
+ahead, or `--speed` at most 31622400, which is 366 days a second. With `--speed` alone, it plays
+until it's killed or nothing is left, and heeds repeats that are submitted or stopped meanwhile.
+
 ## Storage
 
 A home is two files. `journal` has every change, and `commit` has the length and checksum of the
 part that counts. Each command replays the journal, which is never trimmed. With ten routines a day
 for ten years it's 4 MB, and a command takes about 0.15 s. Booking a routine may look at every other
 one, so a single file of 10,000 takes 3 s, and those ten years in one file take 36 s.
+
+A turn is saved with its times, so ten years of ten daily repeats open as fast as that. Booking one
+costs the same too, so the first of those years takes 0.2 s to run, and the tenth takes 6 s. A
+release from before repeats takes a home that has had one for damaged, and leaves it as it is.
 
 Booking or undoing a routine also moves the queue behind it, at every replay. So if all ten years
 are booked in advance, and out of order or with many undone, each command takes 2 to 8 s. A run with
@@ -78,15 +107,25 @@ are booked in advance, and out of order or with many undone, each command takes 
 
 Proved, of every home:
 - No two routines hold one device at the same moment. A device's slots never overlap, and they are
-  exactly the steps on it of the routines that haven't been undone.
+  exactly the steps on it of the routines that haven't been undone or cancelled.
 - A step starts its own routine's slot, at its booked time, and a change leaves nothing waiting that
   is due. Booked times never move. Once the plan has run out, so has every queue, and each routine
-  is done or undone.
+  is done, undone or cancelled.
 - Until a device is told to fail, no routine is undone. An undo only begins for a device that is
   down while the routine has a step on it. No routine goes on holding a device that is down.
 - Undoing a routine never changes a device whose latest version is another routine's. No device
   keeps a version or a slot of an undone routine, and a working device always shows the latest
   version that's left, or else the setting that it was added with.
+
+Proved, of repeats:
+- A booked turn is a routine like any other, so all that's proved here of routines holds of it.
+- A repeat's turns are booked or skipped in order, each once, with none left out. None is taken
+  over 24 hours before it's due, and the clock doesn't move past that time until it has been.
+  `submit` and `run` leave none waiting that's that near.
+- A turn has its repeat's steps, starts no sooner than it's due, and ends by the time the next is.
+  It's only skipped if no placement would do that.
+- A stop cancels just those of its repeat's turns that haven't started, and nothing else cancels a
+  routine. A cancelled turn never starts, and a stopped repeat gets no more.
 
 Proved, of the planner and the order:
 - The planner keeps a routine's steps, with their order and lengths, and starts none early. It uses
@@ -96,8 +135,8 @@ Proved, of the planner and the order:
 - The devices of a new home agree on which routine comes first, and no command makes them disagree.
   The home accepts every change that a command makes, including each booking from the planner.
 - If the devices agree, an order is found. Every device follows it, and it has each routine once
-  unless it was undone. When the plan has run out, a working device shows what running the routines
-  one at a time in that order would leave.
+  unless it was undone or cancelled. When the plan has run out, a working device shows what running
+  the routines one at a time in that order would leave.
 
 Proved, of what's saved:
 - Nothing is saved until an order has been found, for just the home that the new records replay to
@@ -113,7 +152,7 @@ Where the proofs stop:
   are enough for a power cut, and that the lock keeps other writers out between the read and the
   save, is only tested.
 - They're about replaying with today's rules, so they wouldn't notice a change that gave an old
-  journal a different past. A test opens the home in test/old_home for that.
+  journal a different past. Tests open the homes in test/old_home and test/repeating_home for that.
 - Apart from the planner's, they're about calls that return, and don't rule out every panic.
 - A change that's read from the journal is checked as it's replayed, and one that doesn't suit the
   home panics. Accidental damage is caught before that, by the checksum.
@@ -122,8 +161,13 @@ Only tested:
 - Against a slow model, both in memory and through the real command and its saved files: that a
   device fails and is repaired when it's told to, what an undo reports, what happens first within
   one moment, where the clock stops, and the history.
+- Against that model, through the real command: that the oldest repeat's turn is booked first, which
+  repeats are refused, and what's reported of turns and stops.
+- That repeats give the same history in one run, in many, and across kills, and when `run` is
+  refused or ends.
 - On a simulated machine: kills, power cuts, failing disks, damaged files and commands that run at
   once. A script also kills the real program.
 - That a run keeps to its speed, and that a long past doesn't make each day slower to replay.
-- Reading routines and times, that `submit` books each routine in its file, which routine is listed
-  first when several could be, and all that's printed.
+  slow/ten_years.sh times the opening of ten years of repeats.
+- Reading routines, days and times, that `submit` takes each routine in its file, which routine is
+  listed first when several could be, and all that's printed.

@@ -147,7 +147,7 @@ pub fn Home.apply(edit self, change: Change) -> List<Event> {
     else => @now == old @now
   }
 
-  // A repeat's turns are taken in order, each once, and none before its booking time or after it.
+  // A repeat's turns are taken in order, each once and never early, and the clock waits for each.
   claim takes_turns_in_order(old self, @repeats, change)
   claim if @now > old @now {
     every _, repeating in @repeats { @now <= repeating.due - 86_400 }

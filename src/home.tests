@@ -150,6 +150,18 @@ test "ten years with a broken tv replay quickly" {
   })
 }
 
+test "a hundred years of turns replay quickly" {
+  expect_linear_work(36_500, () => {
+    var home = repeating_home()
+    for day in 0..36_500 {
+      _ = home.apply(turn_at(day * seconds_per_day + 10))
+      _ = home.apply(:advance(day * seconds_per_day + 10))
+    }
+
+    expect happenings(edit home, :stop_repeat("dark")) == [:stopped("dark")]
+  })
+}
+
 type DeviceNumber = Int where 0 <= it <= 3
 type Visits = List<DeviceNumber> where 1 <= it.size <= 4
 
