@@ -1,9 +1,7 @@
 # Notes
 
 ## Open questions
-- **What if a repeat arrives while a run plays faster than 366 days a second?** Here that run is
-  refused at its next second, unless its `--until` is by then within 366 days. What it had played
-  stays. It could slow down instead.
+None.
 
 ## Rules that must always hold
 1. No two routines hold one device at the same moment.
@@ -20,13 +18,21 @@
    repeat is stopped.
 10. Turns keep every rule that other routines keep, and neither booking nor cancelling one moves
     another routine's times.
+11. A routine or a turn that's asked for without waits never waits between its steps, also after a
+    kill.
+12. It starts as early as it can, and no routine that's already booked moves to make room for it.
 
 ## Other rules
 - Only `run` moves the clock, so no time passes while the engine is dead.
 - Routines are booked first come, first served, and a file's from top to bottom. Each gets the
   earliest times it can have, so `at` means "not before".
-- A routine or a turn waits between its steps for as long as its next device is taken. So a heater
-  that one step turns on can stay on for longer than the steps add up to.
+- Unless it's asked for without waits, a routine or a turn waits between its steps for as long as
+  its next device is taken.
+- A routine without waits keeps rule 2 like any other. So it passes over gaps that its steps would
+  fit, if they'd put it ahead of a routine on one device and behind it on another, or between that
+  routine's two steps on one device.
+- The words `without waits` are only special on a `routine` line, so `set without waits for 1s`
+  sets a device called `without`.
 - Booked times never move. The slots of an undone routine or a cancelled turn are only offered to
   routines booked afterward.
 - Routines that no chain of shared devices puts in order may change places in the reported order as
@@ -50,6 +56,8 @@
 - A turn that would run past the end of the clock is skipped.
 - While nothing repeats, `run` without `--until` goes through scheduled failures and repairs too,
   and stops the clock at the last thing that was due.
+- If a repeat arrives while a run plays faster than 366 days a second, that run is refused at its
+  next second, unless its `--until` is by then within 366 days. What it had played stays.
 - A run with `--speed` that's held up for over a second goes on at that speed, and doesn't catch up.
 - A damaged home is refused by every command, and is never repaired or overwritten.
 - A journal with a good checksum but impossible contents is taken for a bug, and panics.
