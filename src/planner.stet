@@ -5,6 +5,9 @@
 // routine has to go ahead, and so does every routine that's ahead of that one anywhere. That may
 // delay steps that were already placed, so the planner goes round again until nothing changes. As
 // a routine only goes ahead when it must, every step gets the earliest time that it could have.
+//
+// A routine without waits is placed in the same way. But when one of its steps would have to wait,
+// the whole routine is put off by that long, and placed again.
 part proofs/planner
 
 import ./device { Device }
@@ -105,7 +108,7 @@ pub fn fit(request: Request, devices: [Device], booked: [Routine]) -> Routine {
     keeps_steps(request, result.steps) and result.steps.size == request.steps.size
   }
 
-  var ahead = Ahead(devices, booked), steps = List<TimedStep>()
+  var ahead = Ahead(devices, booked), steps = List<TimedStep>(), earliest = request.not_before
   while request.steps.get(steps.size) is some(step) {
     invariant ahead.devices == devices and ahead.booked == booked and ahead.is_closed()
     invariant keeps_steps(request, steps)
@@ -120,9 +123,15 @@ pub fn fit(request: Request, devices: [Device], booked: [Routine]) -> Routine {
     invariant every placed in steps { ahead.starts_in_time(placed) and ahead.ends_in_time(placed) }
     decreases (ahead.slots_behind(), request.steps.size - steps.size)
 
-    ready = if steps.last() is some(previous) { previous.end } else { request.not_before }
+    ready = if steps.last() is some(previous) { previous.end } else { earliest }
     start = max(ready, ahead.free_from(step.device))
     end = Size.of(start + step.duration) else fail PastEndOfClock {}
+    if request.without_waits and start > ready and steps.first() is some(first) {
+      earliest = first.start + (start - ready)
+      steps.clear()
+      continue
+    }
+
     timed = TimedStep { device: step.device, setting: step.setting, start, end }
     if not ahead.give_way(timed) {
       steps.push(timed)
@@ -142,6 +151,7 @@ spec fn keeps_steps(request: Request, steps: [TimedStep]) -> Bool {
       and timed.setting == request.steps[i].setting
       and timed.end - timed.start == request.steps[i].duration
       and timed.start >= if i == 0 { request.not_before } else { steps[i - 1].end }
+      and if request.without_waits and i > 0 { timed.start == steps[i - 1].end }
   }
 }
 

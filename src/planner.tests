@@ -12,9 +12,14 @@ fn Schedule.new() -> Schedule {
 }
 
 // Books a routine whose steps are each a device and a duration, and returns when they start.
-fn Schedule.book(edit self, not_before: Size, wanted: [(Size, Seconds)]) -> List<Int> {
+fn Schedule.book(
+  edit self,
+  not_before: Size,
+  wanted: [(Size, Seconds)],
+  without_waits: Bool = false,
+) -> List<Int> {
   steps = wanted.map(((device, duration)) => Step { device, setting: "on", duration })
-  fitted = fit(Request { name: "test", not_before, steps }, @devices, @booked)
+  fitted = fit(Request { name: "test", not_before, steps, without_waits }, @devices, @booked)
   for step in fitted.steps {
     slot = Slot { routine: @booked.size, setting: "on", start: step.start, end: step.end }
     expect @devices[step.device].reserve(slot)
@@ -61,4 +66,41 @@ test "a routine can't run past the end of the clock" {
   var schedule = Schedule()
   expect schedule.book(0, [(lamp, 1 << 56)]) == [0]
   expect schedule.book(0, [(lamp, 1)]) fails PastEndOfClock {}
+}
+
+test "a routine without waits starts late instead of waiting" {
+  (without_waits, starts) = each((false, [0, 100, 101]), (true, [90, 100, 101]))
+  var schedule = Schedule()
+  expect schedule.book(0, [(plug, 100)]) == [0]
+  expect schedule.book(0, [(lamp, 10), (plug, 1), (lamp, 1)], without_waits) == starts
+}
+
+test "its step may fill a gap exactly" {
+  (length, starts) = each((5, [7, 10]), (6, [22, 25]))
+  var schedule = Schedule()
+  expect schedule.book(0, [(plug, 10)]) == [0]
+  expect schedule.book(15, [(plug, 10)]) == [15]
+  expect schedule.book(0, [(lamp, 3), (plug, length)], without_waits: true) == starts
+}
+
+test "putting it off may cost an earlier step its gap" {
+  var schedule = Schedule()
+  expect schedule.book(0, [(plug, 10)]) == [0]
+  expect schedule.book(9, [(lamp, 10)]) == [9]
+  expect schedule.book(20, [(plug, 10)]) == [20]
+  expect schedule.book(0, [(lamp, 2), (plug, 2)], without_waits: true) == [28, 30]
+}
+
+test "it passes over gaps that fit back to back, if the devices would disagree on the order" {
+  var schedule = Schedule()
+  expect schedule.book(0, [(plug, 10), (tv, 10), (lamp, 10)]) == [0, 10, 20]
+  expect schedule.book(0, [(lamp, 1), (plug, 1)], without_waits: true) == [30, 31]
+}
+
+test "it may end with the clock, but can't be put off past it" {
+  last = 1 << 56
+  var schedule = Schedule()
+  expect schedule.book(0, [(plug, last - 2)]) == [0]
+  expect schedule.book(0, [(lamp, 1), (plug, 3)], without_waits: true) fails PastEndOfClock {}
+  expect schedule.book(0, [(lamp, 1), (plug, 2)], without_waits: true) == [last - 3, last - 2]
 }

@@ -7,7 +7,12 @@ pub type Seconds = Int where 1 <= it <= end_of_clock
 
 pub data Step { device: Size, setting: Text, duration: Seconds }
 
-pub data Request { name: Text, not_before: Size, steps: List<Step> } where steps.size > 0
+pub data Request {
+  name: Text,
+  not_before: Size,
+  steps: List<Step>,
+  without_waits: Bool = false,  // Each step has to start just as the one before it ends.
+} where steps.size > 0
 
 pub data TimedStep { device: Size, setting: Text, start: Size, end: Size } where start < end
 
