@@ -4,6 +4,9 @@
 //     routine movie at 20:00
 //       set lamp dim for 1m
 //       set tv on for 2h
+//     routine warm without waits
+//       set heater on for 10m
+//       set heater off for 1s
 //     routine bedtime every mon,tue at 22:00
 //       set lamp off for 1s
 import ./refusal { Refusal }
@@ -21,7 +24,7 @@ pub fn is_word(text: Str) -> Bool {
 }
 
 // A routine whose steps are still being read.
-type Draft { line_number: Int, name: Text, when: When, steps: List<Step> = [] }
+type Draft { line_number: Int, name: Text, when: When, without_waits: Bool, steps: List<Step> = [] }
 
 type When = once(not_before: Size) | repeatedly(Timetable)
 
@@ -51,10 +54,10 @@ pub fn parse(text: Str, now: Size, find_device: fn(Str) -> Size?) -> List<Entry>
   if drafts.is_empty() { fail Refusal("there are no routines in the file") }
 
   var entries = List<Entry>()
-  for Draft { line_number, name, when, steps } in take drafts {
+  for Draft { line_number, name, when, without_waits, steps } in take drafts {
     if steps.is_empty() { fail Refusal("line {line_number}: {name} has no steps") }
     entries.push(match when {
-      :once(not_before) => :once(Request { name, not_before, steps })
+      :once(not_before) => :once(Request { name, not_before, steps, without_waits })
       :repeatedly(timetable) => {
         if steps.sum(step => i128(step.duration)) > timetable.shortest_gap() {
           fail Refusal(
@@ -88,20 +91,38 @@ fn read_line(
   words = line.words().list()
   if not words.all(is_word) { fail Refusal("it has a character that can't be printed") }
   match words {
-    ["routine", name] => drafts.push(Draft { line_number, name, when: :once(now) })
-    ["routine", name, "at", ..] => {
-      drafts.push(Draft { line_number, name, when: :once(times.parse(words[3..].join(" "), now)) })
+    ["routine", name, ..] => {
+      without_waits = words[2..].last_items(2) is ["without", "waits"]
+      when = parse_when(words[2..words.size - if without_waits { 2 } else { 0 }], now)
+      if without_waits and when is :repeatedly(_) {
+        fail Refusal("a repeat can't be without waits")
+      }
+
+      drafts.push(Draft { line_number, name, when, without_waits })
     }
-    ["routine", name, "every", days, "at", clock] => {
-      drafts.push(Draft { line_number, name, when: :repeatedly(timetable.parse(days, clock)) })
-    }
-    ["routine", _, "every", ..] => fail Refusal("expected 'routine NAME every DAYS at CLOCK'")
     ["set", name, setting, "for", length] => {
       edit draft = drafts.last() else fail Refusal("a step has to follow a 'routine' line")
       device = find_device(name) else fail Refusal("there's no device called {name}")
       draft.steps.push(Step { device, setting, duration: parse_duration(length) })
     }
-    else => fail Refusal("expected 'routine NAME [at TIME]' or 'set DEVICE SETTING for LENGTH'")
+    else => fail Refusal(unknown_line)
+  }
+}
+
+const unknown_line = "expected 'routine NAME [at TIME]' or 'set DEVICE SETTING for LENGTH'"
+
+// Reads the words after a routine's name, apart from a final "without waits".
+fn parse_when(words: [Str], now: Size) -> When {
+  if any i in 1..words.size { words[i - 1] == "without" and words[i] == "waits" } {
+    fail Refusal("'without waits' can only come at the end of the line")
+  }
+
+  match words {
+    [] => :once(now)
+    ["at", ..] => :once(times.parse(words[1..].join(" "), now))
+    ["every", days, "at", clock] => :repeatedly(timetable.parse(days, clock))
+    ["every", ..] => fail Refusal("expected 'routine NAME every DAYS at CLOCK'")
+    else => fail Refusal(unknown_line)
   }
 }
 

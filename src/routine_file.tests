@@ -75,8 +75,59 @@ test "a repeat's steps may fill the shortest time between two turns, and no more
     == "line 1: a's steps take longer than the time between two turns"
 }
 
+test "a routine's line may end with 'without waits', whatever its name" {
+  name = each("warm", "without", "waits")
+  (when, not_before) = each(("", 43_200), ("at 20:00", 72_000), ("at day 2 00:00", 86_400))
+  (ending, without_waits) = each(("", false), ("without waits", true), ("without\t waits ", true))
+  steps: List<Step> = [Step { device: 1, setting: "on", duration: 1 }]
+  expect read_at_noon("routine {name} {when} {ending}\nset tv on for 1s")
+    == [:once(Request { name, not_before, steps, without_waits })]
+}
+
+test "those words are refused anywhere else on the line" {
+  misplaced = each(
+    "without waits at 20:00",
+    "at without waits 20:00",
+    "at day 2 without waits 20:00",
+    "without waits every day at 7:00",
+    "every day without waits at 7:00",
+    "every without waits at 7:00",
+    "without waits please",
+    "without waits without waits",
+  )
+
+  expect problem("\nroutine a {misplaced}\nset tv on for 1s")
+    == "line 2: 'without waits' can only come at the end of the line"
+}
+
+test "they don't stand for a name or a time, and don't belong on a step" {
+  line = each(
+    "routine without waits",
+    "routine without waits at 20:00",
+    "routine without waits without waits",
+    "routine b without",
+    "routine b waits",
+    "without waits",
+    "set tv on for 1s without waits",
+  )
+
+  expect problem("routine a\nset tv on for 1s\n{line}\nset tv on for 1s")
+    .starts_with("line 3: expected 'routine NAME")
+  expect problem("routine a at without waits").starts_with("line 1: '' isn't a time")
+}
+
+test "a step may still set a device called 'without'" {
+  expect parse("routine a\nset without waits for 1s", 0, _ => 0) == [
+    :once(Request {
+      name: "a",
+      not_before: 0,
+      steps: [Step { device: 0, setting: "waits", duration: 1 }],
+    }),
+  ]
+}
+
 test "a mistyped file is read or refused, and never crashes" (position: u16, byte: u8) {
-  var typed = (evening + weekly).into_bytes()
+  var typed = (evening + weekly + "\nroutine a at +1h without waits\nset tv on for 1s").into_bytes()
   typed[Int(position) % typed.size] = byte
   _ = problem(typed.utf8_lossy())
 }

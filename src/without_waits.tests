@@ -1,0 +1,94 @@
+// These tests give routines without waits to the real command, on a simulated machine.
+import server/scenarios { CommandResult, run_command }
+import ./main
+
+const evening = """
+  routine air at 19:00
+    set fan high for 3h
+  routine warm at 19:30 without waits
+    set heater on for 10m
+    set fan low for 1m
+    set heater off for 1s
+  routine glow at 19:30
+    set lamp dim for 10m
+    set fan off for 1m
+  """
+
+const misplaced = """
+  routine fine without waits
+    set lamp on for 1s
+  routine wrong without waits at 10:00
+    set lamp off for 1s
+  """
+
+const edges = """
+  routine late at day 1 18:49:01 without waits
+    set heater low for 10m
+    set fan low for 1m
+  routine snug at 18:49 without waits
+    set heater low for 10m
+    set fan low for 1m
+  routine blink without waits
+    set lamp on for 1s
+    set lamp off for 1s
+  """
+
+// Runs a command on the home that has to succeed, and returns its lines.
+fn lines_of(command: Str, input: Str = "") -> List<Text> {
+  result = run_command("home {command}", input: input)
+  expect result.exit_code == 0 and result.stderr == ""
+  result.stdout.lines().map(line => copy line)
+}
+
+fn submit(text: Str) -> List<Text> { lines_of("submit -", text) }
+
+fn with_home(scene: fn()) {
+  scenarios.run(main.main, autostart: false, () => {
+    expect lines_of("add heater=off fan=off lamp=off") == [
+      "day 1 00:00:00  heater is added, set to off",
+      "day 1 00:00:00  fan is added, set to off",
+      "day 1 00:00:00  lamp is added, set to off",
+    ]
+    scene()
+  })
+}
+
+test "routines without waits start late, and the others still wait" with scenarios {
+  with_home(() => {
+    expect submit(evening) == [
+      "day 1 00:00:00  air#1 is booked for day 1 19:00:00 to day 1 22:00:00",
+      "day 1 00:00:00  warm#2 is booked for day 1 21:50:00 to day 1 22:01:01",
+      "day 1 00:00:00  glow#3 is booked for day 1 19:30:00 to day 1 22:02:00",
+    ]
+    expect run_command("home submit -", input: misplaced) == CommandResult {
+      exit_code: 1,
+      stderr: "routines: line 3: 'without waits' can only come at the end of the line\n",
+    }
+
+    expect submit(edges) == [
+      "day 1 00:00:00  late#4 is booked for day 1 22:01:01 to day 1 22:12:01",
+      "day 1 00:00:00  snug#5 is booked for day 1 18:49:00 to day 1 19:00:00",
+      "day 1 00:00:00  blink#6 is booked for day 1 00:00:00 to day 1 00:00:02",
+      "day 1 00:00:00  blink#6 sets lamp to on",
+    ]
+    expect lines_of("run --until 23:00") == [
+      "day 1 00:00:01  blink#6 sets lamp to off",
+      "day 1 00:00:02  blink#6 is done",
+      "day 1 18:49:00  snug#5 sets heater to low",
+      "day 1 18:59:00  snug#5 sets fan to low",
+      "day 1 19:00:00  snug#5 is done",
+      "day 1 19:00:00  air#1 sets fan to high",
+      "day 1 19:30:00  glow#3 sets lamp to dim",
+      "day 1 21:50:00  warm#2 sets heater to on",
+      "day 1 22:00:00  air#1 is done",
+      "day 1 22:00:00  warm#2 sets fan to low",
+      "day 1 22:01:00  warm#2 sets heater to off",
+      "day 1 22:01:00  glow#3 sets fan to off",
+      "day 1 22:01:01  warm#2 is done",
+      "day 1 22:01:01  late#4 sets heater to low",
+      "day 1 22:02:00  glow#3 is done",
+      "day 1 22:11:01  late#4 sets fan to low",
+      "day 1 22:12:01  late#4 is done",
+    ]
+  })
+}
