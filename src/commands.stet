@@ -106,18 +106,26 @@ fn book_or_skip(home: Home, name: Str) -> Change {
 
   repeating = home.repeats[name]
   not_before = Size.of(repeating.due) else return :skip_turn(name)
-  request = Request { name, not_before, steps: repeating.steps }
+  request = Request {
+    name,
+    not_before,
+    steps: repeating.steps,
+    without_waits: repeating.without_waits,
+  }
+
   turn = planner.fit(request, home.devices, home.routines) catch _ { return :skip_turn(name) }
   if turn.end() <= repeating.deadline() { :book_turn(turn) } else { :skip_turn(name) }
 }
 
-// The steps are the repeat's own, and lie between its next turn's due time and the one after.
+// The steps are the repeat's own, only wait if it lets them, and lie between its next turn's due
+// time and the one after.
 spec fn is_turn_of(repeating: Repeating, steps: [TimedStep]) -> Bool {
   steps.size == repeating.steps.size and every i, timed in steps {
     timed.device == repeating.steps[i].device
       and timed.setting == repeating.steps[i].setting
       and timed.end - timed.start == repeating.steps[i].duration
       and timed.start >= (if i == 0 { repeating.due } else { steps[i - 1].end })
+      and (if repeating.without_waits and i > 0 { timed.start == steps[i - 1].end })
       and every at in repeating.due + 1..timed.end { not repeating.timetable.is_due(at) }
   }
 }

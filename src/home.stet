@@ -39,7 +39,7 @@ pub type Happening =
   | restored(device: Size, setting: Text)
   | kept(device: Size, later_routine: Size)
   | restore_put_off(device: Size)
-  | repeats(name: Text, timetable: Timetable)
+  | repeats(name: Text, timetable: Timetable, without_waits: Bool)
   | skipped(name: Text, due: DueTime, deadline: DueTime)
   | stopped(name: Text)
   | cancelled(routine: Size)
@@ -294,9 +294,9 @@ fn Home.start_repeat(edit self, repeat: Repeat) -> Happening {
     reject("a repeat has its own name, and uses real devices")
   }
 
-  Repeat { name, timetable, steps } = repeat
-  @repeats[name] = Repeating { timetable, steps, due: timetable.first_from(@now) }
-  :repeats(name, timetable)
+  Repeat { name, timetable, steps, without_waits } = repeat
+  @repeats[name] = Repeating { timetable, steps, without_waits, due: timetable.first_from(@now) }
+  :repeats(name, timetable, without_waits)
 }
 
 fn Home.book_turn(edit self, routine: Routine) -> Size {

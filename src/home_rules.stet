@@ -162,6 +162,7 @@ spec fn takes_turns_in_order(before: Home, after: Map<Text, Repeating>, change: 
         and not before.repeats.has(name)
         and started.timetable == repeat.timetable
         and started.steps == repeat.steps
+        and started.without_waits == repeat.without_waits
         and started.turns.size == 0
         and repeat.timetable.is_first_from(before.now, started.due)
       :book_turn(turn) if turn.name == name => before.repeats.get(name) is some(was)
@@ -184,6 +185,7 @@ spec fn takes_one_turn(before: Repeating, after: Repeating, now: Int) -> Bool {
     and before.timetable.is_first_from(before.due + 1, after.due)
     and after.timetable == before.timetable
     and after.steps == before.steps
+    and after.without_waits == before.without_waits
 }
 
 // No turn that's due within 24 hours is still to be booked or skipped.

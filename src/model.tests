@@ -325,7 +325,7 @@ fn Model.describe(self, what: Happening) -> Text {
     :restored(device, setting) => "  {device_names[device]} is restored to {setting}"
     :kept(device, later) => "  {device_names[device]} is left as {@label(later)} set it"
     :restore_put_off(device) => "  {device_names[device]} will be restored once it's repaired"
-    :repeats(name, timetable) => "{name} repeats {every_days_at(timetable)}"
+    :repeats(name, timetable, _) => "{name} repeats {every_days_at(timetable)}"
     :skipped(name, due, next) =>
       "{name} is skipped for {clock(due)}, as it can't end by {clock(next)}"
     :stopped(name) => "{name} no longer repeats"
@@ -504,7 +504,7 @@ fn Model.start_repeat(edit self, repeat: Repeat) -> Bool {
     }
   }
 
-  @report(:repeats(repeat.name, repeat.timetable))
+  @report(:repeats(repeat.name, repeat.timetable, false))
   @repeats.push(repeat)
   now = @now
   for due in now..=now + day by long_tick { @offer_turn(@repeats.size - 1, due) }

@@ -6,11 +6,17 @@ import ./timetable { DueTime, Timetable }
 // How long before it's due a turn is booked.
 const notice = seconds_per_day
 
-pub data Repeat { name: Text, timetable: Timetable, steps: List<Step> } where steps.size > 0
+pub data Repeat {
+  name: Text,
+  timetable: Timetable,
+  steps: List<Step>,
+  without_waits: Bool = false,  // Repeats that were saved before this choice existed may wait.
+} where steps.size > 0
 
 pub data Repeating {
   timetable: Timetable,
   steps: List<Step>,
+  without_waits: Bool,
   due: DueTime,            // of the first turn that hasn't been booked or skipped
   turns: List<Size> = [],  // the routines that have been booked for it, lowest number first
 } where steps.size > 0

@@ -34,7 +34,7 @@ fn describe(home: Home, what: Happening) -> Text {
     :restored(device, setting) => "  {home.devices[device].name} is restored to {setting}"
     :kept(device, later) => "  {home.devices[device].name} is left as {label(home, later)} set it"
     :restore_put_off(device) => "  {home.devices[device].name} will be restored once it's repaired"
-    :repeats(name, timetable) => describe_repeat(name, timetable)
+    :repeats(name, timetable, without_waits) => describe_repeat(name, timetable, without_waits)
     :skipped(name, due, deadline) =>
       "{name} is skipped for {times.format(due)}, as it can't end by {times.format(deadline)}"
     :stopped(name) => "{name} no longer repeats"
@@ -42,8 +42,9 @@ fn describe(home: Home, what: Happening) -> Text {
   }
 }
 
-fn describe_repeat(name: Str, timetable: Timetable) -> Text {
-  "{name} repeats {timetable.format()}"
+fn describe_repeat(name: Str, timetable: Timetable, without_waits: Bool) -> Text {
+  ending = if without_waits { " without waits" } else { "" }
+  "{name} repeats {timetable.format()}{ending}"
 }
 
 // The clock, and what each device is doing.
@@ -77,7 +78,10 @@ pub fn plan(home: Home) -> Text {
   }
 
   text.add(events(home, home.planned_health()))
-  for name, repeating in home.repeats { text.add("{describe_repeat(name, repeating.timetable)}\n") }
+  for name, repeating in home.repeats {
+    text.add("{describe_repeat(name, repeating.timetable, repeating.without_waits)}\n")
+  }
+
   text
 }
 

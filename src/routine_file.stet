@@ -65,7 +65,7 @@ pub fn parse(text: Str, now: Size, find_device: fn(Str) -> Size?) -> List<Entry>
           )
         }
 
-        :repeat(Repeat { name, timetable, steps }, line_number)
+        :repeat(Repeat { name, timetable, steps, without_waits }, line_number)
       }
     })
   }
@@ -94,10 +94,6 @@ fn read_line(
     ["routine", name, ..] => {
       without_waits = words[2..].last_items(2) is ["without", "waits"]
       when = parse_when(words[2..words.size - if without_waits { 2 } else { 0 }], now)
-      if without_waits and when is :repeatedly(_) {
-        fail Refusal("a repeat can't be without waits")
-      }
-
       drafts.push(Draft { line_number, name, when, without_waits })
     }
     ["set", name, setting, "for", length] => {

@@ -57,6 +57,8 @@ test "a repeat is read with its timetable" {
   }
 
   expect read_at_noon(weekly) == [:repeat(repeat, 2)]
+  expect read_at_noon(weekly.replace(":30", ":30 without waits"))
+    == [:repeat(Repeat { ..repeat, without_waits: true }, 2)]
 }
 
 test "a mistake in a repeat is reported with its line" {

@@ -33,6 +33,15 @@ const edges = """
     set lamp off for 1s
   """
 
+const week = """
+  routine paint at 06:00
+    set fan high for 26h
+  routine dry every day at 07:00 without waits
+    set heater on for 20m
+    set fan low for 5m
+    set heater off for 1s
+  """
+
 // Runs a command on the home that has to succeed, and returns its lines.
 fn lines_of(command: Str, input: Str = "") -> List<Text> {
   result = run_command("home {command}", input: input)
@@ -90,5 +99,71 @@ test "routines without waits start late, and the others still wait" with scenari
       "day 1 22:11:01  late#4 sets fan to low",
       "day 1 22:12:01  late#4 is done",
     ]
+  })
+}
+
+test "so do the turns of a repeat, which are skipped if they then can't end in time"
+    with scenarios {
+  with_home(() => {
+    _ = submit(evening)
+    _ = submit(edges)
+    _ = lines_of("run --until 23:00")
+    expect submit(week) == [
+      "day 1 23:00:00  paint#7 is booked for day 2 06:00:00 to day 3 08:00:00",
+      "day 1 23:00:00  dry repeats every day at 07:00:00 without waits",
+      "day 1 23:00:00  dry is skipped for day 2 07:00:00, as it can't end by day 3 07:00:00",
+    ]
+    expect lines_of("run --until 'day 3 09:00'") == [
+      "day 2 06:00:00  paint#7 sets fan to high",
+      "day 2 07:00:00  dry#8 is booked for day 3 07:40:00 to day 3 08:05:01",
+      "day 3 07:00:00  dry#9 is booked for day 4 07:00:00 to day 4 07:25:01",
+      "day 3 07:40:00  dry#8 sets heater to on",
+      "day 3 08:00:00  paint#7 is done",
+      "day 3 08:00:00  dry#8 sets fan to low",
+      "day 3 08:05:00  dry#8 sets heater to off",
+      "day 3 08:05:01  dry#8 is done",
+    ]
+    expect lines_of("plan") == [
+      "heater",
+      "  day 4 07:00:00 to day 4 07:20:00  dry#9  on",
+      "  day 4 07:25:00 to day 4 07:25:01  dry#9  off",
+      "fan",
+      "  day 4 07:20:00 to day 4 07:25:00  dry#9  low",
+      "dry repeats every day at 07:00:00 without waits",
+    ]
+    expect lines_of("history")
+      .has("day 1 23:00:00  dry repeats every day at 07:00:00 without waits")
+  })
+}
+
+// The turn has to start before the heater is taken at 01:00, and can't have the fan until 02:00.
+const awkward = """
+  routine air
+    set fan high for 2h
+  routine bake at 01:00
+    set heater high for 23h
+  """
+
+test "a turn never falls back to waiting" with scenarios {
+  with_home(() => {
+    (ending, report) = each(
+      ("", "dry#3 is booked for day 1 00:00:00 to day 1 02:05:00"),
+      ("without waits", "dry is skipped for day 1 00:00:00, as it can't end by day 2 00:00:00"),
+    )
+
+    _ = submit(awkward)
+    expect submit(
+      "routine dry every day at 0:00 {ending}\nset heater on for 20m\nset fan low for 5m"
+    )[1] == "day 1 00:00:00  {report}"
+  })
+}
+
+test "a name that repeats again makes its own choice" with scenarios {
+  with_home(() => {
+    for ending in [" without waits", "", " without waits"] {
+      _ = submit("routine dry every sat,sun at 7:00{ending}\nset heater on for 20m")
+      expect lines_of("plan") == ["dry repeats every sat,sun at 07:00:00{ending}"]
+      _ = lines_of("stop dry")
+    }
   })
 }
