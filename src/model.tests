@@ -23,7 +23,14 @@ data Hold { device: Int, setting: Text, from: Int, to: Int }
 // A cancelled turn counts as undone too.
 data Run { name: Text = "any", holds: List<Hold>, is_undone: Bool = false, is_done: Bool = false }
 
-data Repeat { name: Text, timetable: Timetable, steps: List<Step>, runs: List<Int> = [] }
+data Repeat {
+  name: Text,
+  timetable: Timetable,
+  steps: List<Step>,
+  without_waits: Bool,
+  runs: List<Int> = [],
+}
+
 data Fault { device: Int, is_down: Bool, at: Int }
 
 type Model {
@@ -44,8 +51,15 @@ fn comes_before(first: [Hold], second: [Hold]) -> Bool {
   first.any(a => second.any(b => a.device == b.device and a.from < b.to))
 }
 
+fn back_to_back(steps: [Step], start: Int) -> List<Hold> {
+  List.filled_by(steps.size, i => {
+    from = start + steps[..i].sum(step => step.duration)
+    Hold { device: steps[i].device, setting: steps[i].setting, from, to: from + steps[i].duration }
+  })
+}
+
 // Returns the earliest holds for each set of routines that could be the ones ahead.
-fn Model.placements(self, not_before: Int, steps: [Step]) -> List<List<Hold>> {
+fn Model.placements(self, not_before: Int, steps: [Step], without_waits: Bool) -> List<List<Hold>> {
   live = @runs.filter(run => not run.is_undone)
   var found = List<List<Hold>>()
   for choice in 0..1 << live.size {
@@ -54,16 +68,15 @@ fn Model.placements(self, not_before: Int, steps: [Step]) -> List<List<Hold>> {
       if ((choice >> i) & 1) == 1 { ahead.extend(run.holds) } else { behind.extend(run.holds) }
     }
 
-    for step in steps {
-      while ahead.any(hold => hold.device == step.device and hold.to > time) { time += @tick }
-      mine.push(Hold {
-        device: step.device,
-        setting: step.setting,
-        from: time,
-        to: time + step.duration,
-      })
-
-      time += step.duration
+    if without_waits {
+      while comes_before(back_to_back(steps, time), ahead) { time += @tick }
+      mine = back_to_back(steps, time)
+    } else {
+      for step in steps {
+        while ahead.any(hold => hold.device == step.device and hold.to > time) { time += @tick }
+        mine.append(back_to_back([step], time))
+        time += step.duration
+      }
     }
 
     if not comes_before(behind, ahead) and not comes_before(behind, mine) { found.push(mine) }
@@ -158,7 +171,7 @@ fn Model.has_work(self) -> Bool {
 type Wants = List<Want> where 1 <= it.size <= 4
 
 type Action =
-  | submit(Delay, Wants)
+  | submit(Delay, Wants, without_waits: Bool)
   | break_down(DeviceNumber, Delay)
   | repair(DeviceNumber, Delay)
   | pass(Delay)
@@ -176,10 +189,17 @@ fn holds_of(routine: Routine) -> List<Hold> {
   })
 }
 
-fn Model.expect_earliest(self, not_before: Int, steps: [Step], holds: List<Hold>) {
+fn Model.expect_earliest(
+  self,
+  not_before: Int,
+  steps: [Step],
+  without_waits: Bool,
+  holds: List<Hold>,
+) {
+  if without_waits { expect holds == back_to_back(steps, holds[0].from) }
   if @runs.count(run => not run.is_undone) > max_searched { return }
 
-  options = @placements(not_before, steps)
+  options = @placements(not_before, steps, without_waits)
   expect options.has(holds)
   for option in options {
     for i, hold in holds { expect hold.from <= option[i].from }
@@ -189,7 +209,7 @@ fn Model.expect_earliest(self, not_before: Int, steps: [Step], holds: List<Hold>
 fn act(edit home: Home, edit model: Model, action: Action) {
   reported_before = model.history.size
   change: Change = match action {
-    :submit(delay, wants) => {
+    :submit(delay, wants, without_waits) => {
       var steps = List<Step>()
       for i, want in wants {
         steps.push(Step {
@@ -199,10 +219,10 @@ fn act(edit home: Home, edit model: Model, action: Action) {
         })
       }
 
-      request = Request { name: "any", not_before: home.now + delay, steps }
+      request = Request { name: "any", not_before: home.now + delay, steps, without_waits }
       fitted = planner.fit(request, home.devices, home.routines)
       holds = holds_of(fitted)
-      model.expect_earliest(model.now + delay, request.steps, holds)
+      model.expect_earliest(model.now + delay, request.steps, without_waits, holds)
       model.report(:booked(model.runs.size))
       model.runs.push(Run { holds })
       :book(fitted)
@@ -258,7 +278,8 @@ fn check(actions: [Action]) {
   expect settings(home) == serial
 }
 
-fn random_actions(seed: Int, count: Int, has_failures: Bool) -> List<Action> {
+// With `mixes_waits`, about half of the routines are without waits.
+fn random_actions(seed: Int, count: Int, has_failures: Bool, mixes_waits: Bool) -> List<Action> {
   var rng = random.new(u64(seed)), actions = List<Action>()
   for _ in 0..count {
     actions.push(match rng.below(if has_failures { 10 } else { 7 }) {
@@ -268,7 +289,7 @@ fn random_actions(seed: Int, count: Int, has_failures: Bool) -> List<Action> {
           wants.push(Want { device: rng.below(4), length: 1 + rng.below(6) })
         }
 
-        :submit(rng.below(13), wants)
+        :submit(rng.below(13), wants, mixes_waits and rng.below(2) == 0)
       }
       5 | 6 => :pass(rng.below(13))
       7 => :break_down(rng.below(4), rng.below(13))
@@ -283,10 +304,13 @@ test "the engine matches the model" (actions: List<Action>) { check(actions) }
 
 test "it matches on short, crowded evenings" {
   has_failures = each(false, true)
-  for seed in 0..400 { check(random_actions(seed, 12, has_failures)) }
+  mixes_waits = each(false, true)
+  for seed in 0..400 { check(random_actions(seed, 12, has_failures, mixes_waits)) }
 }
 
-test "it matches over a long history" { check(random_actions(each(0..3), 300, each(false, true))) }
+test "it matches over a long history" {
+  check(random_actions(each(0..3), 300, each(false, true), each(false, true)))
+}
 
 // The rest gives the same actions to the real command, which opens the saved files each time.
 
@@ -303,6 +327,10 @@ fn clock(at: Int) -> Text { "day {at / day + 1} {time_of_day(at)}" }
 fn every_days_at(timetable: Timetable) -> Text {
   :weekly(days) = timetable.days else return "every day at {time_of_day(timetable.time_of_day)}"
   "every {days.map(weekday => weekday.name).join(",")} at {time_of_day(timetable.time_of_day)}"
+}
+
+fn ending_for(without_waits: Bool) -> Str {
+  if without_waits { " without waits" } else { "" }
 }
 
 fn Model.label(self, run: Int) -> Text { "{@runs[run].name}#{run + 1}" }
@@ -325,7 +353,8 @@ fn Model.describe(self, what: Happening) -> Text {
     :restored(device, setting) => "  {device_names[device]} is restored to {setting}"
     :kept(device, later) => "  {device_names[device]} is left as {@label(later)} set it"
     :restore_put_off(device) => "  {device_names[device]} will be restored once it's repaired"
-    :repeats(name, timetable, _) => "{name} repeats {every_days_at(timetable)}"
+    :repeats(name, timetable, without_waits) =>
+      "{name} repeats {every_days_at(timetable)}{ending_for(without_waits)}"
     :skipped(name, due, next) =>
       "{name} is skipped for {clock(due)}, as it can't end by {clock(next)}"
     :stopped(name) => "{name} no longer repeats"
@@ -358,8 +387,8 @@ fn Model.status(self) -> List<Text> {
 
 fn give_command(action: Action, next_run: Int) -> CommandResult {
   match action {
-    :submit(delay, wants) => {
-      var text = "routine any at +{delay}s\n"
+    :submit(delay, wants, without_waits) => {
+      var text = "routine any at +{delay}s{ending_for(without_waits)}\n"
       for i, want in wants {
         text.add("set {device_names[want.device]} {next_run}.{i} for {want.length}s\n")
       }
@@ -425,7 +454,7 @@ test "the command and its saved files match the model" (actions: Evening) with s
 }
 
 test "they match on crowded evenings with failures" with scenarios {
-  check_saved(random_actions(each(0..40), 20, true))
+  check_saved(random_actions(each(0..40), 20, true, each(false, true)))
 }
 
 // The rest adds repeats. A tick is three hours here, so that ties are common and weeks go by.
@@ -447,7 +476,7 @@ fn next_due(timetable: Timetable, due: Int) -> Int {
 }
 
 // Asks the planner, with queues that are built afresh from the model's runs.
-fn Model.place(self, not_before: Int, steps: [Step]) -> List<Hold> {
+fn Model.place(self, not_before: Int, steps: [Step], without_waits: Bool) -> List<Hold> {
   var devices = device_names.map(name => Device(name, "off")), booked = List<Routine>()
   for number, run in @runs {
     timed = run.holds.map(hold => TimedStep {
@@ -462,8 +491,9 @@ fn Model.place(self, not_before: Int, steps: [Step]) -> List<Hold> {
     for step in timed { expect devices[step.device].reserve(step.slot(number)) }
   }
 
-  holds = holds_of(planner.fit(Request { name: "any", not_before, steps }, devices, booked))
-  @expect_earliest(not_before, steps, holds)
+  request = Request { name: "any", not_before, steps, without_waits }
+  holds = holds_of(planner.fit(request, devices, booked))
+  @expect_earliest(not_before, steps, without_waits, holds)
   holds
 }
 
@@ -475,10 +505,10 @@ fn Model.book(edit self, name: Str, holds: List<Hold>) {
 
 // Books or skips the repeat's turn, if it has one at this time.
 fn Model.offer_turn(edit self, number: Int, due: Int) {
-  Repeat { name, timetable, steps, .. } = copy @repeats[number]
+  Repeat { name, timetable, steps, without_waits, .. } = copy @repeats[number]
   if not is_due(timetable, due) { return }
 
-  holds = @place(due, steps)
+  holds = @place(due, steps, without_waits)
   next = next_due(timetable, due)
   if holds.any(hold => hold.to > next) {
     @report(:skipped(name, due, next))
@@ -504,7 +534,7 @@ fn Model.start_repeat(edit self, repeat: Repeat) -> Bool {
     }
   }
 
-  @report(:repeats(repeat.name, repeat.timetable, false))
+  @report(:repeats(repeat.name, repeat.timetable, repeat.without_waits))
   @repeats.push(repeat)
   now = @now
   for due in now..=now + day by long_tick { @offer_turn(@repeats.size - 1, due) }
@@ -529,7 +559,10 @@ type Name = any | b | c
 type TickOfDay = Int where 0 <= it <= 7
 type SomeDays = List<Weekday> where it.size <= 7  // Every day, if it's empty.
 
-type Wish = plain(Action) | repeat(Name, SomeDays, TickOfDay, Wants) | stop(Name)
+type Wish =
+  | plain(Action)
+  | repeat(Name, SomeDays, TickOfDay, Wants, without_waits: Bool)
+  | stop(Name)
 
 fn long_steps(wants: Wants, tag: Str) -> List<Step> {
   List.filled_by(wants.size, i => Step {
@@ -549,7 +582,7 @@ fn submit_steps(heading: Str, steps: [Step]) -> CommandResult {
 fn grant(edit model: Model, wish: Wish) -> (CommandResult, Bool) {
   tag = "v{model.history.size}"
   match wish {
-    :repeat(name, days, tick, wants) => {
+    :repeat(name, days, tick, wants, without_waits) => {
       timetable = Timetable {
         days: if days.is_empty() { :daily } else { :weekly(days) },
         time_of_day: tick * long_tick,
@@ -557,16 +590,16 @@ fn grant(edit model: Model, wish: Wish) -> (CommandResult, Bool) {
 
       steps = long_steps(wants, tag)
       (
-        submit_steps("{name.name} {every_days_at(timetable)}", steps),
+        submit_steps("{name.name} {every_days_at(timetable)}{ending_for(without_waits)}", steps),
         Set.of(days).size == days.size
-          and model.start_repeat(Repeat { name: name.name, timetable, steps }),
+          and model.start_repeat(Repeat { name: name.name, timetable, steps, without_waits }),
       )
     }
     :stop(name) => (run_command("home stop {name.name}"), model.stop_repeat(name.name))
-    :plain(:submit(delay, wants)) => {
+    :plain(:submit(delay, wants, without_waits)) => {
       steps = long_steps(wants, tag)
-      model.book("any", model.place(model.now + delay * long_tick, steps))
-      (submit_steps("any at +{delay * long_tick}s", steps), true)
+      model.book("any", model.place(model.now + delay * long_tick, steps, without_waits))
+      (submit_steps("any at +{delay * long_tick}s{ending_for(without_waits)}", steps), true)
     }
     :plain(:break_down(device, delay) | :repair(device, delay)) => {
       is_down = wish is :plain(:break_down(_, _))
@@ -611,15 +644,17 @@ fn check_wishes(wishes: [Wish]) {
   })
 }
 
-fn random_wishes(seed: Int, count: Int) -> List<Wish> {
+fn random_wishes(seed: Int, count: Int, mixes_waits: Bool) -> List<Wish> {
   var rng = random.new(u64(seed)), wishes = List<Wish>()
-  for action in random_actions(seed, count, seed % 2 == 0) {
+  for action in random_actions(seed, count, seed % 2 == 0, mixes_waits) {
     name = Name.all[rng.below(3)]
-    if action is :submit(_, wants) and rng.below(3) > 0 {
+    if action is :submit(_, wants, without_waits) and rng.below(3) > 0 {
       var days = copy Weekday.all[..]
       rng.shuffle(edit days)
       days.truncate(rng.below(2) * rng.below(8))
-      wishes.push(:repeat(name, days, rng.below(8), wants.first_items(1 + rng.below(3))))
+      wishes.push(
+        :repeat(name, days, rng.below(8), wants.first_items(1 + rng.below(3)), without_waits)
+      )
     } else {
       wishes.push(:plain(action))
     }
@@ -635,4 +670,6 @@ type Wishes = List<Wish> where it.size <= 20
 
 test "repeats match the model" (wishes: Wishes) with scenarios { check_wishes(wishes) }
 
-test "they match over crowded weeks" with scenarios { check_wishes(random_wishes(each(0..40), 30)) }
+test "they match over crowded weeks" with scenarios {
+  check_wishes(random_wishes(each(0..40), 30, each(false, true)))
+}
