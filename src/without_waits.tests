@@ -1,5 +1,5 @@
 // These tests give routines without waits to the real command, on a simulated machine.
-import server/scenarios { CommandResult, run_command }
+import server/scenarios { CommandResult, check_concurrent, run_command }
 import ./main
 
 const evening = """
@@ -165,5 +165,32 @@ test "a name that repeats again makes its own choice" with scenarios {
       expect lines_of("plan") == ["dry repeats every sat,sun at 07:00:00{ending}"]
       _ = lines_of("stop dry")
     }
+  })
+}
+
+test "whatever fails while they play, routines and turns still don't wait" with scenarios {
+  set_time_limit(120s)
+  with_home(() => {
+    _ = submit("{evening}\n{week.replace("at 06:00", "at day 2 06:00")}")
+    _ = simulate(() => run_command("home run --speed 100000 --until 'day 3 09:00'"))
+    _ = lines_of("run --until 'day 3 09:00'")
+    expect lines_of("history").filter(line => line.contains("sets heater")) == [
+      "day 1 07:00:00  dry#5 sets heater to on",
+      "day 1 07:25:00  dry#5 sets heater to off",
+      "day 1 21:50:00  warm#2 sets heater to on",
+      "day 1 22:01:00  warm#2 sets heater to off",
+      "day 3 07:40:00  dry#6 sets heater to on",
+      "day 3 08:05:00  dry#6 sets heater to off",
+    ]
+  })
+}
+
+test "routines that are submitted at once are placed one after the other" with scenarios {
+  set_time_limit(120s)
+  with_home(() => {
+    scenarios.write_file("evening", evening)
+    scenarios.write_file("week", week)
+    other = each("home submit week", "home run --until 19:45")
+    check_concurrent("home submit evening", other, reads: ["home plan", "home history"])
   })
 }
