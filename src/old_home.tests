@@ -38,3 +38,16 @@ test "so does one with repeats" with scenarios {
     6,
   )
 }
+
+// This one was saved by the first release that had routines without waits.
+const without_waits_journal: [u8] = embed "../test/without_waits_home/journal"
+const without_waits_commit: [u8] = embed "../test/without_waits_home/commit"
+const without_waits_transcript: Str = embed "../test/without_waits_home/shows.txt"
+
+test "so does one with a repeat without waits" with scenarios {
+  check_home(
+    [("home/journal", without_waits_journal), ("home/commit", without_waits_commit)],
+    without_waits_transcript,
+    4,
+  )
+}

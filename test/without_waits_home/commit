@@ -1,0 +1,1 @@
+‚‡«üúr§r÷Kx*u
