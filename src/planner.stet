@@ -13,6 +13,7 @@ part proofs/planner
 import ./device { Device }
 import ./home { come_first, fits_in, goes_between, is_marked, slots_are_steps }
 import ./routine { Request, Routine, TimedStep }
+import ./times { end_of_clock }
 
 pub data PastEndOfClock {}
 
@@ -108,25 +109,45 @@ pub fn fit(request: Request, devices: [Device], booked: [Routine]) -> Routine {
     keeps_steps(request, result.steps) and result.steps.size == request.steps.size
   }
 
+  // Without waits, nothing that the routine turns on and off stays on longer than its steps take.
+  claim if succeeds and request.without_waits {
+    every first in 0..request.steps.size {
+      every last in first..request.steps.size {
+        result.steps[last].end - result.steps[first].start
+          == request.steps[first..last + 1].sum(step => step.duration)
+      }
+    }
+  }
+
   var ahead = Ahead(devices, booked), steps = List<TimedStep>(), earliest = request.not_before
   while request.steps.get(steps.size) is some(step) {
     invariant ahead.devices == devices and ahead.booked == booked and ahead.is_closed()
-    invariant keeps_steps(request, steps)
+    invariant keeps_steps(request, steps) and earliest >= request.not_before
+    invariant if steps.first() is some(first) { first.start >= earliest }
     invariant every other: List<TimedStep> {
       every marks: List<Bool> {
         if is_placement(request, other, devices, marks) {
-          ahead.is_forced(marks, []) and is_no_later(steps, other)
+          ahead.is_forced(marks, []) and is_no_later(steps, other) and earliest <= other[0].start
         }
       }
     }
 
     invariant every placed in steps { ahead.starts_in_time(placed) and ahead.ends_in_time(placed) }
-    decreases (ahead.slots_behind(), request.steps.size - steps.size)
+    decreases (ahead.slots_behind(), end_of_clock - earliest, request.steps.size - steps.size)
 
     ready = if steps.last() is some(previous) { previous.end } else { earliest }
     start = max(ready, ahead.free_from(step.device))
     end = Size.of(start + step.duration) else fail PastEndOfClock {}
     if request.without_waits and start > ready and steps.first() is some(first) {
+      prove every other: List<TimedStep> {
+        if other.size > steps.size and keeps_steps(request, other) {
+          other[steps.size].start - other[0].start == ready - first.start
+        }
+      } by {
+        takes_its_length(request, other, 0, steps.size - 1)
+        takes_its_length(request, steps, 0, steps.size - 1)
+      }
+
       earliest = first.start + (start - ready)
       steps.clear()
       continue
@@ -139,6 +160,17 @@ pub fn fit(request: Request, devices: [Device], booked: [Routine]) -> Routine {
         is some(delayed) {
       steps.truncate(delayed)
     }
+  }
+
+  prove every first in 0..steps.size {
+    every last in first..steps.size {
+      if request.without_waits {
+        steps[last].end - steps[first].start
+          == request.steps[first..last + 1].sum(step => step.duration)
+      }
+    }
+  } by {
+    takes_its_length(request, steps, first, last)
   }
 
   prove goes_between(steps, devices, ahead.is_ahead)

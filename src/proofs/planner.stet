@@ -168,3 +168,12 @@ proof fn passes_slot(
     }
   }
 }
+
+// Without waits, a run of steps takes just as long as they add up to, wherever it's placed.
+proof fn takes_its_length(request: Request, steps: [TimedStep], first: Int, last: Int) {
+  require request.without_waits and keeps_steps(request, steps) and 0 <= first <= last < steps.size
+  claim steps[last].end - steps[first].start
+    == request.steps[first..last + 1].sum(step => step.duration)
+
+  if first < last { takes_its_length(request, steps, first, last - 1) }
+}
