@@ -88,6 +88,30 @@ While anything repeats, the plan never runs out. So `run` then needs `--until` a
 ahead, or `--speed` at most 31622400, which is 366 days a second. With `--speed` alone, it plays
 until it's killed or nothing is left, and heeds repeats that are submitted or stopped meanwhile.
 
+## Waiting, or starting late
+
+A routine starts as soon as it can, and then waits between its steps whenever its next device is
+taken. That suits lights, but it can leave a heater on for hours. To have it start late instead, end
+its line with `without waits`:
+
+    routine warm at 19:30 without waits
+      set heater on for 10m
+      set fan low for 1m
+      set heater off for 1s
+
+Each step then starts at the very moment that the one before it ends. If another routine has the fan
+until 22:00, `warm` runs from 21:50:00 to 22:01:01. Without those words, the heater would be on from
+19:30 until 22:01.
+
+The routine gets the earliest start at which its steps fit back to back into the gaps, with all the
+devices still agreeing on one order. A step may fill a gap exactly, and nothing that's already
+booked moves. So it can start much later, and may finish later, than if it had waited.
+
+The words can end any `routine` line, with `at TIME`, `every DAYS at CLOCK` or neither. Anywhere
+else on the line, they refuse the file. In a repeat they apply to each turn, and `submit`, `plan`
+and `history` show them. A turn that can't then end by the time the next is due is skipped, even if
+it could have by waiting.
+
 ## Storage
 
 A home is two files. `journal` has every change, and `commit` has the length and checksum of the
@@ -97,7 +121,8 @@ one, so a single file of 10,000 takes 3 s, and those ten years in one file take 
 
 A turn is saved with its times, so ten years of ten daily repeats open as fast as that. Booking one
 costs the same too, so the first of those years takes 0.2 s to run, and the tenth takes 6 s. A
-release from before repeats takes a home that has had one for damaged, and leaves it as it is.
+release from before repeats takes a home that has had one for damaged, and leaves it as it is. So
+does one from before `without waits`, once this release has saved any repeat in the home.
 
 Booking or undoing a routine also moves the queue behind it, at every replay. So if all ten years
 are booked in advance, and out of order or with many undone, each command takes 2 to 8 s. A run with
@@ -123,7 +148,8 @@ Proved, of repeats:
   over 24 hours before it's due, and the clock doesn't move past that time until it has been.
   `submit` and `run` leave none waiting that's that near.
 - A turn has its repeat's steps, starts no sooner than it's due, and ends by the time the next is.
-  It's only skipped if no placement would do that.
+  If the repeat is without waits, its steps are back to back. It's only skipped if no placement
+  would do all that.
 - A stop cancels just those of its repeat's turns that haven't started, and nothing else cancels a
   routine. A cancelled turn never starts, and a stopped repeat gets no more.
 
@@ -132,6 +158,8 @@ Proved, of the planner and the order:
   only gaps, with the same routines ahead on every device, and no such placement starts any step
   sooner. It always ends, never panics, and only refuses a routine that has no such placement before
   the end of the clock.
+- For a routine without waits, all that holds of the placements whose steps are back to back. So it
+  starts as early as it can, and any run of its steps takes just as long as they add up to.
 - The devices of a new home agree on which routine comes first, and no command makes them disagree.
   The home accepts every change that a command makes, including each booking from the planner.
 - If the devices agree, an order is found. Every device follows it, and it has each routine once
@@ -152,7 +180,7 @@ Where the proofs stop:
   are enough for a power cut, and that the lock keeps other writers out between the read and the
   save, is only tested.
 - They're about replaying with today's rules, so they wouldn't notice a change that gave an old
-  journal a different past. Tests open the homes in test/old_home and test/repeating_home for that.
+  journal a different past. Tests open the saved homes in test/ for that.
 - Apart from the planner's, they're about calls that return, and don't rule out every panic.
 - A change that's read from the journal is checked as it's replayed, and one that doesn't suit the
   home panics. Accidental damage is caught before that, by the checksum.
@@ -167,6 +195,8 @@ Only tested:
   refused or ends.
 - On a simulated machine: kills, power cuts, failing disks, damaged files and commands that run at
   once. A script also kills the real program.
+- That `without waits` on a routine's line reaches the planner, or the repeat. Routines and turns
+  with those words are also compared with the model, and played across kills.
 - That a run keeps to its speed, and that a long past doesn't make each day slower to replay.
   slow/ten_years.sh times the opening of ten years of repeats.
 - Reading routines, days and times, that `submit` takes each routine in its file, which routine is
