@@ -131,54 +131,58 @@ are booked in advance, and out of order or with many undone, each command takes 
 ## What's proved, checked and tested
 
 Proved, of every home:
-- No two routines hold one device at the same moment. A device's slots never overlap, and they are
-  exactly the steps on it of the routines that haven't been undone or cancelled.
-- A step starts its own routine's slot, at its booked time, and a change leaves nothing waiting that
-  is due. Booked times never move. Once the plan has run out, so has every queue, and each routine
-  is done, undone or cancelled.
+- No two routines hold one device at the same moment. A device is booked for just the steps that use
+  it, apart from those of undone or cancelled routines.
+- Each step starts at its booked time, unless its routine was undone or cancelled first. Booked
+  times never move. Once the plan has run out, each routine is done, undone or cancelled.
 - Until a device is told to fail, no routine is undone. An undo only begins for a device that is
   down while the routine has a step on it. No routine goes on holding a device that is down.
 - Undoing a routine never changes a device whose latest version is another routine's. No device
   keeps a version or a slot of an undone routine, and a working device always shows the latest
   version that's left, or else the setting that it was added with.
 
-Proved, of repeats:
-- A booked turn is a routine like any other, so all that's proved here of routines holds of it.
-- A repeat's turns are booked or skipped in order, each once, with none left out. None is taken
-  over 24 hours before it's due, and the clock doesn't move past that time until it has been.
-  `submit` and `run` leave none waiting that's that near.
-- A turn has its repeat's steps, starts no sooner than it's due, and ends by the time the next is.
-  If the repeat is without waits, its steps are back to back. It's only skipped if no placement
-  would do all that.
-- A stop cancels just those of its repeat's turns that haven't started, and nothing else cancels a
-  routine. A cancelled turn never starts, and a stopped repeat gets no more.
-
 Proved, of the planner and the order:
-- The planner keeps a routine's steps, with their order and lengths, and starts none early. It uses
-  only gaps, with the same routines ahead on every device, and no such placement starts any step
-  sooner. It always ends, never panics, and only refuses a routine that has no such placement before
-  the end of the clock.
-- For a routine without waits, all that holds of the placements whose steps are back to back. So it
-  starts as early as it can, and any run of its steps takes just as long as they add up to.
+- The planner keeps a routine's steps, with their order and lengths, and starts none early.
+- The times that it picks fit: each step is in a gap, and the same routines are ahead on every
+  device. No other times that fit would start any step sooner.
+- For a routine without waits, each step starts just as the one before it ends, and the planner
+  picks the earliest start at which they fit that way.
+- The planner always ends, never panics, and only refuses a routine that can't fit before the end of
+  the clock.
 - The devices of a new home agree on which routine comes first, and no command makes them disagree.
   The home accepts every change that a command makes, including each booking from the planner.
 - If the devices agree, an order is found. Every device follows it, and it has each routine once
   unless it was undone or cancelled. When the plan has run out, a working device shows what running
   the routines one at a time in that order would leave.
 
+Proved, of repeats:
+- A booked turn is a routine like any other, so what's proved of every home and of the order holds
+  of it.
+- A repeat's turns are booked or skipped in order, each once, with none left out.
+- No turn is booked or skipped over 24 hours before it's due. Once it's that near, the clock doesn't
+  move until it has been, and `submit` and `run` don't leave it for later.
+- The times that are worked out for a turn keep its repeat's steps, start no sooner than it's due,
+  and end by the time the next is. If the repeat is without waits, the steps are back to back. If
+  any such times fit, some are found.
+- A stop cancels just those of its repeat's turns that haven't started, and nothing else cancels a
+  routine. A cancelled turn never starts, and a stopped repeat gets no more.
+
 Proved, of what's saved:
-- Nothing is saved until an order has been found, for just the home that the new records replay to
-  from the latest one read. Replaying those records gives that same home, and so does replaying
-  several transactions' records together.
-- That search still runs before every save. It can only fail, with a panic, for a home whose devices
-  already disagreed when it was opened.
-- Only a transaction writes the files. `commit` is only replaced after a sync has followed the write
-  to the journal, and a command only uses a commit after a sync has followed its read.
+- Replaying what one or more commands saved gives just the home that they left.
+- That the devices agree is also checked before every save. The check can only fail, with a panic,
+  for a home whose devices already disagreed when it was opened.
+- The files are only written by that checked save. It never replaces `commit` while something that
+  it has written to the journal is still to be synced.
+- A command that reads a new `commit` syncs before it uses it.
 
 Where the proofs stop:
-- They take the journal's bytes as given. That it gives back what was committed, that those syncs
-  are enough for a power cut, and that the lock keeps other writers out between the read and the
-  save, is only tested.
+- They don't show that a command passes on just what you asked for, or acts on the planner's answer.
+  So it's only tested that a routine is booked with the steps, the time and the `without waits` that
+  you wrote, that it or a turn gets the planner's earliest times, that a turn which fits is booked
+  and not skipped, and that `stop` stops the repeat that you named.
+- They don't show that a home survives a kill or a power cut. It's only tested that the journal is
+  written before `commit` counts it, that it gives back what was committed, that the syncs are
+  enough, and that the lock keeps other writers out between the read and the save.
 - They're about replaying with today's rules, so they wouldn't notice a change that gave an old
   journal a different past. Tests open the saved homes in test/ for that.
 - Apart from the planner's, they're about calls that return, and don't rule out every panic.
@@ -195,8 +199,8 @@ Only tested:
   refused or ends.
 - On a simulated machine: kills, power cuts, failing disks, damaged files and commands that run at
   once. A script also kills the real program.
-- That `without waits` on a routine's line reaches the planner, or the repeat. Routines and turns
-  with those words are also compared with the model, and played across kills.
+- Routines and turns without waits, from the file to what's printed: against the model, and across
+  kills.
 - That a run keeps to its speed, and that a long past doesn't make each day slower to replay.
   slow/ten_years.sh times the opening of ten years of repeats.
 - Reading routines, days and times, that `submit` takes each routine in its file, which routine is
