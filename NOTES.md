@@ -21,6 +21,7 @@ None.
 11. A routine or a turn that's asked for without waits never waits between its steps, also after a
     kill.
 12. It starts as early as it can, and no routine that's already booked moves to make room for it.
+13. What a command confirms is saved in the home that it read, and no command harms another home.
 
 ## Other rules
 - Only `run` moves the clock, so no time passes while the engine is dead.

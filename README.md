@@ -128,6 +128,13 @@ Booking or undoing a routine also moves the queue behind it, at every replay. So
 are booked in advance, and out of order or with many undone, each command takes 2 to 8 s. A run with
 `--speed` saves every second, which adds about 18 MB a month.
 
+## Moving, copying and restoring a home
+
+A command keeps to the folder that it opened. If you move that folder aside, or point a link to it
+elsewhere, the command still saves there, and leaves alone whatever now has the name. So does a run
+that's playing. The home's path may be a symbolic link, but if `journal` or `commit` is one, every
+command exits with 3.
+
 ## What's proved, checked and tested
 
 Proved, of every home:

@@ -16,29 +16,29 @@ pub data Damaged {}
 
 // Returns the bytes that were committed after `since`, and the mark where they end. It needs no
 // lock, since committed bytes never change. A folder with no log reads as an empty one.
-pub fn read_since(folder: Path, since: Mark) -> (List<u8>, Mark) {
+pub fn read_since(folder: io.Folder, since: Mark) -> (List<u8>, Mark) {
   // Nothing new is passed on that a power cut could still take back.
   claim if succeeds and result.1 != since {
-    after read_mark(_) returned _ { io.sync returned _ }
+    after read_mark(_) returned _ { io.Folder.sync returned _ }
   }
 
   mark = read_mark(folder)
   if mark == since { return ([], mark) }
   if mark.size <= since.size { fail Damaged {} }
 
-  file = io.open("{folder}/journal") catch io.Error { reason: :missing, .. } { fail Damaged {} }
+  file = folder.open("journal") catch io.Error { reason: :missing, .. } { fail Damaged {} }
   added = file.read_exact(since.size, mark.size - since.size) else fail Damaged {}
   if crc.crc64(since.checksum, added) != mark.checksum { fail Damaged {} }
 
   // The writer may not have synced the folder since it replaced `commit`, and may never do so.
-  io.sync(folder)
+  folder.sync()
   (added, mark)
 }
 
-fn read_mark(folder: Path) -> Mark {
+fn read_mark(folder: io.Folder) -> Mark {
   // `commit` is made before `journal`, so looking in this order can't race with the first append.
-  has_journal = io.exists("{folder}/journal")
-  saved = io.read("{folder}/commit") catch io.Error { reason: :missing, .. } {
+  has_journal = folder.exists("journal")
+  saved = folder.read("commit") catch io.Error { reason: :missing, .. } {
     if has_journal { fail Damaged {} }
     return beginning
   }
@@ -48,15 +48,25 @@ fn read_mark(folder: Path) -> Mark {
 
 // Commits the bytes, all or none. The caller has to have held the folder's lock since it read
 // `end`.
-pub fn append(folder: Path, end: Mark, added: [u8]) -> Mark {
+pub fn append(folder: io.Folder, end: Mark, added: [u8]) -> Mark {
+  // Nothing is reached by its path, which may lead to another home by now.
+  claim never uses files except [
+    io.Folder.save,
+    io.Folder.open_to_write,
+    io.File.size,
+    io.File.resize,
+    io.File.write_at,
+    io.File.sync,
+  ]
+
   // `commit` is never replaced while the journal has bytes that haven't been synced.
-  claim before io.save(_, _, is_durable) {
+  claim before io.Folder.save(_, _, _, _, is_durable) {
     is_durable and after io.File.write_at(_, _, _) returned _ { io.File.sync returned _ }
   }
 
-  if end == beginning { io.save("{folder}/commit", bytes.encode(beginning)) }
+  if end == beginning { folder.save("commit", bytes.encode(beginning)) }
 
-  file = io.open_to_write("{folder}/journal", create: end == beginning)
+  file = folder.open_to_write("journal", create: end == beginning)
   size = file.size()
   if size < end.size { fail Damaged {} }
   if size > end.size { file.resize(end.size) }
@@ -64,6 +74,6 @@ pub fn append(folder: Path, end: Mark, added: [u8]) -> Mark {
   file.sync()
 
   mark = Mark { size: end.size + added.size, checksum: crc.crc64(end.checksum, added) }
-  io.save("{folder}/commit", bytes.encode(mark))
+  folder.save("commit", bytes.encode(mark))
   mark
 }

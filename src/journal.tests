@@ -2,27 +2,28 @@ import system { FakeDisk }
 
 with Fs, Disk, FileInfo, FileControl = FakeDisk.new()
 
+fn folder() -> io.Folder { io.Folder.open_or_create("home") }
+
 // Commits "one" and "two", and returns the mark after each.
 fn write_two() -> (Mark, Mark) {
-  io.make_folders("home")
-  first = append("home", beginning, "one")
-  (first, append("home", first, "two"))
+  first = append(folder(), beginning, "one")
+  (first, append(folder(), first, "two"))
 }
 
 test "a reader gets what was committed since its mark" {
-  expect read_since("home", beginning).1 == beginning
+  expect read_since(folder(), beginning).1 == beginning
   (first, second) = write_two()
-  expect read_since("home", beginning).0 == "onetwo".bytes
-  expect read_since("home", first).0 == "two".bytes
-  expect read_since("home", first).1 == second
-  expect read_since("home", second).0.is_empty()
+  expect read_since(folder(), beginning).0 == "onetwo".bytes
+  expect read_since(folder(), first).0 == "two".bytes
+  expect read_since(folder(), first).1 == second
+  expect read_since(folder(), second).0.is_empty()
 }
 
 test "an unfinished write is ignored, and then written over" {
   (_, second) = write_two()
   io.open_to_write("home/journal").add("a long torn record")
-  expect read_since("home", beginning).0 == "onetwo".bytes
-  _ = append("home", second, "three")
+  expect read_since(folder(), beginning).0 == "onetwo".bytes
+  _ = append(folder(), second, "three")
   expect io.read_text("home/journal") == "onetwothree"
 }
 
@@ -32,12 +33,12 @@ test "a flipped bit or a lost end in either file is noticed" {
   good = io.read(path)
   for at in 0..good.size {
     io.save(path, good[..at])
-    expect read_since("home", beginning) fails Damaged {}
+    expect read_since(folder(), beginning) fails Damaged {}
     for bit in 0..8 {
       var bad = copy good
       bad[at] ^= u8(1 << bit)
       io.save(path, bad)
-      expect read_since("home", beginning) fails Damaged {}
+      expect read_since(folder(), beginning) fails Damaged {}
     }
   }
 }
@@ -45,17 +46,17 @@ test "a flipped bit or a lost end in either file is noticed" {
 test "a missing file is noticed" {
   _ = write_two()
   io.remove("home/{each("journal", "commit")}")
-  expect read_since("home", beginning) fails Damaged {}
+  expect read_since(folder(), beginning) fails Damaged {}
 }
 
 test "a log that was swapped for another since the last read is noticed" {
   (_, second) = write_two()
-  _ = append("home", beginning, each("short", "a longer history"))
-  expect read_since("home", second) fails Damaged {}
+  _ = append(folder(), beginning, each("short", "a longer history"))
+  expect read_since(folder(), second) fails Damaged {}
 }
 
 test "nothing is added to a log that was cut short since the last read" {
   (_, second) = write_two()
   io.save("home/journal", "one")
-  expect append("home", second, "three") fails Damaged {}
+  expect append(folder(), second, "three") fails Damaged {}
 }

@@ -12,7 +12,18 @@ import ./store { Store, Transaction }
 
 // A home is only changed by a transaction, so Store.transact's claims cover all that's saved.
 claim never uses journal.append except [Store.transact]
-claim never uses files except [files.read, journal.append, io.make_folders, io.lock, io.sync]
+
+claim never uses files except [
+  files.read,
+  journal.append,
+  io.make_folders,
+  io.Folder.open_to_edit,
+  io.Folder.lock,
+  io.Folder.sync,
+]
+
+// A path can come to lead to another home at any moment, but an open folder stays the same one.
+claim before io.Folder.open_to_edit(_) { not io.Folder.open_to_edit called }
 
 // Runs overlapping household routines on simulated devices.
 data Options {
@@ -49,14 +60,18 @@ Command is cli.Cli { break_down as "fail" }
 When is cli.Cli { at as "--at TIME" }
 Run is cli.Cli { until as "--until TIME", speed as "--speed N" }
 
+const no_home = "there's no home in that folder yet: start with 'add'"
+
 // A home begins with its first device, so a folder without one isn't a home.
 fn require_home(home: Home) {
-  if home.devices.is_empty() {
-    fail Refusal("there's no home in that folder yet: start with 'add'")
-  }
+  if home.devices.is_empty() { fail Refusal(no_home) }
 }
 
-fn open(folder: Path, on_event: fn(Event)) -> Store {
+fn open_folder(path: Path) -> io.Folder {
+  io.Folder.open_to_edit(path) catch io.Error { reason: :missing, .. } { fail Refusal(no_home) }
+}
+
+fn open(folder: io.Folder, on_event: fn(Event)) -> Store {
   var store = Store()
   store.catch_up(folder, on_event)
   require_home(store.home)
@@ -70,34 +85,32 @@ fn print(text: Str) {
   io.write_stdout(text) catch cause { fail OutputLost { cause } }
 }
 
-fn show(folder: Path, view: fn(Home) -> Text fails Refusal) {
-  print(view(open(folder, _ => {}).home))
+fn show(path: Path, view: fn(Home) -> Text fails Refusal) {
+  print(view(open(open_folder(path), _ => {}).home))
 }
 
 // Commits the work, and only then prints what happened.
-fn commit(edit store: Store, folder: Path, work: fn(edit Transaction) fails Refusal) {
+fn commit(edit store: Store, folder: io.Folder, work: fn(edit Transaction) fails Refusal) {
   events = store.transact(folder, work)
   print(report.events(store.home, events))
 }
 
-fn change(folder: Path, work: fn(edit Transaction) fails Refusal) {
+fn change(path: Path, work: fn(edit Transaction) fails Refusal) {
+  folder = open_folder(path)
   var store = open(folder, _ => {})
   commit(edit store, folder, work)
 }
 
-fn add_devices(folder: Path, devices: [Text]) {
-  io.make_folders(folder)
+fn add_devices(path: Path, devices: [Text]) {
+  io.make_folders(path)
   var store = Store()
-  commit(edit store, folder, (edit transaction) => {
+  commit(edit store, open_folder(path), (edit transaction) => {
     for device in devices { commands.add_device(edit transaction, device) }
   })
 }
 
-fn set_health(folder: Path, device: Str, health: Health, when: When) {
-  change(
-    folder,
-    (edit transaction) => commands.set_health(edit transaction, device, health, when.at),
-  )
+fn set_health(path: Path, device: Str, health: Health, when: When) {
+  change(path, (edit transaction) => commands.set_health(edit transaction, device, health, when.at))
 }
 
 // However slow a save is, the lock is then left free for this long, so that others get a turn.
@@ -105,7 +118,8 @@ const min_rest = 100ms
 
 // Each second is a transaction of its own, so other commands can get in between them, and a kill
 // loses none that was printed.
-fn play(folder: Path, until: Text?, speed: Seconds) {
+fn play(path: Path, until: Text?, speed: Seconds) {
+  folder = open_folder(path)
   var store = open(folder, _ => {})
   stop = commands.stop_time(store.home, until)
   commands.require_bound(store.home, stop, speed)
@@ -117,30 +131,29 @@ fn play(folder: Path, until: Text?, speed: Seconds) {
   }
 }
 
-fn carry_out(folder: Path, command: Command) {
+fn carry_out(path: Path, command: Command) {
   match command {
-    :add(devices) => add_devices(folder, devices)
+    :add(devices) => add_devices(path, devices)
     :submit(file) => {
       text = io.reader_or_stdin(file.path()).read_all().into_text()
         else fail Refusal("the file isn't UTF-8")
-      change(folder, (edit transaction) => commands.submit(edit transaction, text))
+      change(path, (edit transaction) => commands.submit(edit transaction, text))
     }
-    :stop(name) =>
-      change(folder, (edit transaction) => commands.stop_repeat(edit transaction, name))
-    :run(run) if run.speed is some(speed) => play(folder, run.until, speed)
-    :run(run) => change(folder, (edit transaction) => {
+    :stop(name) => change(path, (edit transaction) => commands.stop_repeat(edit transaction, name))
+    :run(run) if run.speed is some(speed) => play(path, run.until, speed)
+    :run(run) => change(path, (edit transaction) => {
       commands.run(edit transaction, commands.stop_time(transaction.home, run.until))
     })
-    :break_down(device, when) => set_health(folder, device, :down, when)
-    :repair(device, when) => set_health(folder, device, :up, when)
-    :status => show(folder, report.status)
-    :plan => show(folder, report.plan)
-    :order => show(folder, report.order)
+    :break_down(device, when) => set_health(path, device, :down, when)
+    :repair(device, when) => set_health(path, device, :up, when)
+    :status => show(path, report.status)
+    :plan => show(path, report.plan)
+    :order => show(path, report.order)
     :versions(device) =>
-      show(folder, home => report.versions(home, commands.device_named(home, device)))
+      show(path, home => report.versions(home, commands.device_named(home, device)))
     :history => {
       var events = List<Event>()
-      store = open(folder, event => events.push(event))
+      store = open(open_folder(path), event => events.push(event))
       print(report.events(store.home, events))
     }
   }

@@ -18,7 +18,7 @@ pub fn Store.new() -> Store {
 }
 
 // Replays what has been committed since this store last looked, and passes on what happened in it.
-pub fn Store.catch_up(edit self, folder: Path, on_event: fn(Event)) {
+pub fn Store.catch_up(edit self, folder: io.Folder, on_event: fn(Event)) {
   claim if succeeds { has_caught_up(old self, self) }
 
   (records, mark) = journal.read_since(folder, @mark)
@@ -103,7 +103,7 @@ pub fn Transaction.apply(edit self, change: Change) {
 // on disk.
 pub fn Store.transact<E>(
   edit self,
-  folder: Path,
+  folder: io.Folder,
   work: fn(edit Transaction) fails E,
 ) -> List<Event> {
   // Nothing is saved unless the devices have just been found to agree on an order.
@@ -130,7 +130,7 @@ pub fn Store.transact<E>(
       and identical(@home, checked)
   }
 
-  _lock = io.lock("{folder}/")
+  _lock = folder.lock()
   Store { home, mark } = @take_latest(folder)
   var transaction = Transaction(home)
   work(edit transaction)
@@ -142,7 +142,7 @@ pub fn Store.transact<E>(
 }
 
 // Leaves the store empty until the commit, so that a failure can't leave unsaved changes in it.
-fn Store.take_latest(edit self, folder: Path) -> Store {
+fn Store.take_latest(edit self, folder: io.Folder) -> Store {
   claim if succeeds { has_caught_up(old self, result) }
 
   @catch_up(folder, _ => {})

@@ -4,9 +4,10 @@ import ./routine { Routine, TimedStep }
 
 with Fs, Disk, FileInfo, FileControl = FakeDisk.new()
 
+fn folder() -> io.Folder { io.Folder.open_or_create("home") }
+
 fn save(edit store: Store, change: Change) -> List<Event> {
-  io.make_folders("home")
-  store.transact("home", (edit transaction) => transaction.apply(change))
+  store.transact(folder(), (edit transaction) => transaction.apply(change))
 }
 
 fn device_names(store: Store) -> List<Text> { store.home.devices.map(device => copy device.name) }
@@ -18,7 +19,7 @@ test "a new store has the same history, and goes on with the plan" {
     + save(edit first, :book(Routine { name: "read", steps: [step] }))
     + save(edit first, :advance(15))
 
-  second.catch_up("home", event => replayed.push(event))
+  second.catch_up(folder(), event => replayed.push(event))
   expect replayed == happened
   expect save(edit second, :advance(30)) == [Event { at: 20, what: :finished(0) }]
 }
@@ -34,7 +35,7 @@ test "a transaction sees what another store saved" {
 test "a transaction that fails leaves nothing, even in memory" {
   var store = Store()
   _ = save(edit store, :add_device("lamp", "off"))
-  expect store.transact("home", (edit transaction) => {
+  expect store.transact(folder(), (edit transaction) => {
     transaction.apply(:add_device("plug", "off"))
     fail Refusal("no")
   }) fails Refusal { .. }
@@ -46,7 +47,7 @@ test "a transaction that fails leaves nothing, even in memory" {
 test "a committed record that can't be read is damage, and leaves no half-replayed home" {
   var first = Store(), second = Store()
   _ = save(edit first, :add_device("lamp", "off"))
-  _ = journal.append("home", first.mark, [0xff])
-  expect second.catch_up("home", _ => {}) fails Damaged {}
+  _ = journal.append(folder(), first.mark, [0xff])
+  expect second.catch_up(folder(), _ => {}) fails Damaged {}
   expect device_names(second).is_empty()
 }
