@@ -190,6 +190,27 @@ test "routines and failures can arrive while the plan is playing" with scenarios
   })
 }
 
+test "a run that's playing stops at its next save once its journal is damaged" with scenarios {
+  with_evening(() => {
+    _ = run_command("a add lamp=off")
+    _ = run_command("a submit -", input: "routine x\nset lamp on for 2s\nset lamp dim for 2s")
+    process = start_command("a run --speed 1")
+    wait(1500ms)
+
+    var changed = scenarios.read_file_bytes("a/journal") else panic("a has a journal")
+    changed[3] ^= 1
+    longer = scenarios.read_file_bytes("home/journal") else panic("home has a journal")
+    damaged = each(longer, changed)
+    scenarios.write_file("a/journal", damaged)
+    committed = scenarios.read_file_bytes("a/commit")
+
+    expect process.wait_for_exit(1s) == 4
+    expect process.stdout() == ""
+    expect scenarios.read_file_bytes("a/journal") == damaged
+    expect scenarios.read_file_bytes("a/commit") == committed
+  })
+}
+
 test "a slow run stops when another run overtakes it" with scenarios {
   with_evening(() => {
     process = start_command("home run --speed 1 {each("", "--until 20:00")}")
