@@ -1,22 +1,25 @@
-// Other programs ignore a home's lock. These tests have one move, copy or change a home just before
-// each of a command's file operations in turn.
+// Other programs ignore a home's lock. These tests have one move, copy or change a home while a
+// command is using it.
 import file_details
 import io
 import sim
-import server/scenarios { CommandResult, main_host, read_file_bytes, run_command }
+import server/scenarios {
+  CommandResult, read_file_bytes, run_command, set_disk_fault, start_command, wait,
+}
 import ./main
 
 const blink = "routine blink every day at 00:00\nset lamp on for 1s\nset lamp off for 1s"
 const glow = "routine glow\nset lamp dim for 1m"
 
-table Command | arguments: Str {
-  add         | "add fan=off"
-  submit      | "submit glow"
-  stop        | "stop blink"
-  run         | "run --until +2s"
-  play        | "run --until +2s --speed 1"
-  break_down  | "fail lamp"
-  history     | "history"
+// `fifths` is how many fifths of a second the command takes, if each sync takes one.
+table Command | arguments: Str              | fifths: Int {
+  add         | "add fan=off"               | 4
+  submit      | "submit glow"               | 4
+  stop        | "stop blink"                | 4
+  run         | "run --until +2s"           | 4
+  play        | "run --until +2s --speed 1" | 14
+  break_down  | "fail lamp"                 | 4
+  history     | "history"                   | 1
 }
 
 // Runs a command that has to succeed, and returns what it prints.
@@ -35,8 +38,10 @@ fn with_home(scene: fn() fails io.Error) {
   })
 }
 
+type HomeFile = journal | commit
+
 fn files_of(home: Str) -> List<List<u8>?> {
-  ["journal", "commit"].map(name => read_file_bytes("{home}/{name}"))
+  HomeFile.all.map(file => read_file_bytes("{home}/{file.name}"))
 }
 
 fn copy_home(from: Path, to: Path) {
@@ -93,5 +98,71 @@ test "a command keeps to one home, even if another is given its name" with scena
     expect result.exit_code == 0
     outcome = (result.stdout, files_of("aside"), files_of(if is_link { "b" } else { "a" }))
     expect outcome == if_first or outcome == if_second
+  })
+}
+
+type Edit = flip(at: u8) | cut(at: u8) | take_from_b
+type Damage = write_over(HomeFile, Edit) | replace(HomeFile, Edit) | remove(HomeFile)
+
+fn edited(file: HomeFile, change: Edit, committed_size: Size) -> List<u8> {
+  var contents = io.read("a/{file.name}")
+  size = if file is :journal { committed_size } else { contents.size }
+  match change {
+    :flip(at) => contents[Int(at) % size] ^= 1
+    :cut(at) => contents.truncate(Int(at) % size)
+    :take_from_b => contents = io.read("b/{file.name}")
+  }
+
+  contents
+}
+
+fn Damage.inflict(self, committed_size: Size) {
+  match self {
+    :write_over(file, change) => {
+      contents = edited(file, change, committed_size)
+      opened = io.open_to_write("a/{file.name}", durable: false)
+      opened.resize(0)
+      opened.add(contents)
+    }
+    :replace(file, change) =>
+      io.save("a/{file.name}", edited(file, change, committed_size), durable: false)
+    :remove(file) => io.remove("a/{file.name}", durable: false)
+  }
+}
+
+test "whenever a home is damaged, no more is saved in it or confirmed" (
+  command: Command,
+  damage: Damage,
+) with scenarios {
+  set_time_limit(120s)
+  with_home(() => {
+    _ = output_of("b add lamp=dim a_device_that_makes_this_the_longer_journal=off")
+    _ = output_of("b submit blink")
+    committed_size = io.read("a/journal").size
+    earlier = output_of("a history")
+    copy_home("a", "twin")
+    whole_output = output_of("twin {command.arguments}")
+
+    // The damage comes halfway through each of the command's syncs, and while it sleeps.
+    set_disk_fault(:slow(200ms))
+    process = start_command("a {command.arguments}")
+    wait(100ms + 200ms * each(0..command.fifths))
+    expect process.exit_code() is none
+    sound = files_of("a")
+    damage.inflict(committed_size)
+    damaged = files_of("a")
+
+    exit_code = process.wait_for_exit(2s)
+    expect files_of("a") == damaged
+    if sound == files_of("twin") {
+      expect exit_code == 0 and process.stdout() == whole_output
+    } else {
+      expect exit_code == 4
+      for index, file in HomeFile.all {
+        scenarios.write_file("sound/{file.name}", sound[index] else panic("it had both files"))
+      }
+
+      expect earlier + process.stdout() == output_of("sound history")
+    }
   })
 }

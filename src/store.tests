@@ -51,3 +51,17 @@ test "a committed record that can't be read is damage, and leaves no half-replay
   expect second.catch_up(folder(), _ => {}) fails Damaged {}
   expect device_names(second).is_empty()
 }
+
+test "a home that's put back to an earlier state during a transaction isn't saved over" {
+  var store = Store()
+  _ = save(edit store, :add_device("lamp", "off"))
+  older = folder().read("commit")
+  _ = save(edit store, :add_device("plug", "off"))
+  newer = folder().read("journal")
+  expect store.transact(folder(), (edit transaction) => {
+    transaction.apply(:add_device("tv", "off"))
+    folder().save("commit", older)
+  }) fails Damaged {}
+
+  expect folder().read("commit") == older and folder().read("journal") == newer
+}
