@@ -22,6 +22,8 @@ None.
     kill.
 12. It starts as early as it can, and no routine that's already booked moves to make room for it.
 13. What a command confirms is saved in the home that it read, and no command harms another home.
+14. A damaged home is refused by every command, and is never repaired or overwritten, even by a run
+    that's already playing. README.md says what meddling can't be noticed.
 
 ## Other rules
 - Only `run` moves the clock, so no time passes while the engine is dead.
@@ -60,6 +62,5 @@ None.
 - If a repeat arrives while a run plays faster than 366 days a second, that run is refused at its
   next second, unless its `--until` is by then within 366 days. What it had played stays.
 - A run with `--speed` that's held up for over a second goes on at that speed, and doesn't catch up.
-- A damaged home is refused by every command, and is never repaired or overwritten.
 - A journal with a good checksum but impossible contents is taken for a bug, and panics.
 - A command that only looks syncs the home's folder first, and exits with 3 if that fails.

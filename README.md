@@ -126,7 +126,8 @@ does one from before `without waits`, once this release has saved any repeat in 
 
 Booking or undoing a routine also moves the queue behind it, at every replay. So if all ten years
 are booked in advance, and out of order or with many undone, each command takes 2 to 8 s. A run with
-`--speed` saves every second, which adds about 18 MB a month.
+`--speed` saves every second, which adds about 18 MB a month. Each save checks all of the journal,
+which takes under 0.1 s after a year of that.
 
 ## Moving, copying and restoring a home
 
@@ -134,6 +135,10 @@ A command keeps to the folder that it opened. If you move that folder aside, or 
 elsewhere, the command still saves there, and leaves alone whatever now has the name. So does a run
 that's playing. The home's path may be a symbolic link, but if `journal` or `commit` is one, every
 command exits with 3.
+
+A save checks both files before it changes either. If they've been damaged, removed or written over
+since the command read them, it exits with 4, prints no more events and leaves them as they are. A
+run that's playing does that at its next save.
 
 ## What's proved, checked and tested
 

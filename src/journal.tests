@@ -51,6 +51,7 @@ test "a missing file is noticed" {
 
 test "a log that was swapped for another since the last read is noticed" {
   (_, second) = write_two()
+  io.remove_tree("home")
   _ = append(folder(), beginning, each("short", "a longer history"))
   expect read_since(folder(), second) fails Damaged {}
 }

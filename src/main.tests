@@ -323,7 +323,7 @@ test "wherever a writer is killed, a power cut takes back nothing that was said 
   set_time_limit(120s)
   with_evening(() => {
     _ = lines_of("run --until 20:47")
-    (writer, operation) = (each(Writer.all), each(1..=40))
+    (writer, operation) = (each(Writer.all), each(1..=60))
     (_, kill) = sim.pause_at_file_operation(
       operation,
       1m,
@@ -331,7 +331,7 @@ test "wherever a writer is killed, a power cut takes back nothing that was said 
       caller => sim.kill(caller),
     )
 
-    if operation == 40 { expect kill is none }  // So no operation was left out.
+    if operation == 60 { expect kill is none }  // So no operation was left out.
 
     // The last of these is refused, with a message that tells the time.
     question = each(reads + ["home run --until 'day 1 00:00'"])
