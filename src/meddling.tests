@@ -3,9 +3,7 @@
 import file_details
 import io
 import sim
-import server/scenarios {
-  CommandResult, read_file_bytes, run_command, set_disk_fault, start_command, wait,
-}
+import server/scenarios { CommandResult, run_command, set_disk_fault, start_command, wait }
 import ./main
 
 const blink = "routine blink every day at 00:00\nset lamp on for 1s\nset lamp off for 1s"
@@ -41,7 +39,9 @@ fn with_home(scene: fn() fails io.Error) {
 type HomeFile = journal | commit
 
 fn files_of(home: Str) -> List<List<u8>?> {
-  HomeFile.all.map(file => read_file_bytes("{home}/{file.name}"))
+  HomeFile.all.map(
+    file => some(io.read("./{home}/{file.name}")) catch io.Error { reason: :missing, .. } { none }
+  )
 }
 
 fn copy_home(from: Path, to: Path) {
@@ -164,5 +164,55 @@ test "whenever a home is damaged, no more is saved in it or confirmed" (
 
       expect earlier + process.stdout() == output_of("sound history")
     }
+  })
+}
+
+// Copies a home as `cp -al` does.
+fn link_home(from: Path, to: Path) {
+  io.make_folders(to)
+  for name in io.list_names(from) { file_details.make_hard_link("{from}/{name}", "{to}/{name}") }
+}
+
+type Action = link(home: u8) | give(home: u8, Command)
+
+test "copies that share their files each go their own way" (actions: List<Action>) with scenarios {
+  set_time_limit(120s)
+  with_home(() => {
+    // Each has a twin that shares nothing.
+    copy_home("a", "home0")
+    copy_home("a", "twin0")
+    var count = 1
+    for action in actions {
+      match action {
+        :link(home) => {
+          link_home("home{Int(home) % count}", "home{count}")
+          copy_home("twin{Int(home) % count}", "twin{count}")
+          count += 1
+        }
+        :give(home, command) => {
+          rest = "{Int(home) % count} {command.arguments}"
+          expect run_command("home{rest}") == run_command("twin{rest}")
+        }
+      }
+
+      for index in 0..count { expect files_of("home{index}") == files_of("twin{index}") }
+    }
+  })
+}
+
+test "so does one that's made in the middle of a command" with scenarios {
+  set_time_limit(120s)
+  with_home(() => {
+    command = each(Command.submit, Command.play)
+    copy_home("a", "a_twin")
+    expected = run_command("a_twin {command.arguments}")
+    result = interrupted(command, () => {
+      link_home("a", "b")
+      copy_home("a", "b_twin")
+    }) else return
+
+    expect result == expected
+    expect output_of("b add tv=off") == output_of("b_twin add tv=off")
+    for home in ["a", "b"] { expect files_of(home) == files_of("{home}_twin") }
   })
 }
