@@ -131,6 +131,22 @@ which takes under 0.1 s after a year of that.
 
 ## Moving, copying and restoring a home
 
+To back a home up, copy its whole folder to a new name while no command is changing it, and check
+that the copy opens. On Linux, `flock` makes changes wait, so this is safe even while a run plays:
+
+    flock tmp/home cp -a tmp/home/. tmp/backup
+    tmp/main tmp/backup status
+
+To restore it, stop any run, move the home aside, and copy the whole backup to its name. Give no
+command until the copy is finished, and never copy files into a folder that has a home.
+
+    mv tmp/home tmp/aside
+    cp -a tmp/backup tmp/home
+
+A copy that's made with hard links, as by `cp -al`, goes its own way too: a home that shares its
+journal gets one of its own at its next save. Until then, damage to that file is damage to both.
+Earlier releases don't do that, so don't let one change such a copy.
+
 A command keeps to the folder that it opened. If you move that folder aside, or point a link to it
 elsewhere, the command still saves there, and leaves alone whatever now has the name. So does a run
 that's playing. The home's path may be a symbolic link, but if `journal` or `commit` is one, every
@@ -139,6 +155,18 @@ command exits with 3.
 A save checks both files before it changes either. If they've been damaged, removed or written over
 since the command read them, it exits with 4, prints no more events and leaves them as they are. A
 run that's playing does that at its next save.
+
+Some meddling can't be noticed:
+- Putting back only an older `commit` silently drops all that was saved after it, since the rest of
+  the journal then looks like a save that a kill cut short. The next save removes that part for
+  good. Only a command that had already read the newer `commit` can tell.
+- If you copy in only the `journal` of a copy that has all of this home's past and more, then what
+  it adds is ignored, and removed at the next save.
+- If both files are replaced by a sound home's, later commands take that for the home. So does one
+  that's already running, if the new files carry on from all that it had read.
+- Other programs ignore the lock. If one writes to a file during a save's check, or in the instant
+  after it, the save may still write over that, or confirm its change. Any damage that's left is
+  found by the next save or command.
 
 ## What's proved, checked and tested
 

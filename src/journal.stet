@@ -5,6 +5,7 @@
 import bytes { Bytes }
 import crc
 import file_changes { PendingFile, SaveOptions }
+import file_details
 import io
 import system { OpenFile }
 
@@ -78,14 +79,22 @@ pub fn append(folder: io.Folder, end: Mark, added: [u8]) -> Mark {
     replace_file(folder, "commit", bytes.encode(beginning), end, end)
   }
 
-  write_in_place(folder, end, added) catch io.Error { reason: :missing, .. } { fail Damaged {} }
+  write_journal(folder, end, added) catch io.Error { reason: :missing, .. } { fail Damaged {} }
   mark = end.after(added)
   replace_file(folder, "commit", bytes.encode(mark), end, mark)
   mark
 }
 
-fn write_in_place(folder: io.Folder, end: Mark, added: [u8]) {
+fn write_journal(folder: io.Folder, end: Mark, added: [u8]) {
   file = folder.open_to_write("journal", create: end == beginning)
+
+  // Another name may be another home's, as after `cp -al`, so this one gets a file of its own.
+  if file_details.metadata_of(file).links > 1 {
+    kept = file.read_exact(0, end.size) else fail Damaged {}
+    replace_file(folder, "journal", kept + added, end, end)
+    return
+  }
+
   require_intact(folder, end, end)
   if file.size() > end.size { file.resize(end.size) }
   file.write_at(end.size, added)

@@ -216,3 +216,21 @@ test "so does one that's made in the middle of a command" with scenarios {
     for home in ["a", "b"] { expect files_of(home) == files_of("{home}_twin") }
   })
 }
+
+test "whatever fails, a change to such a copy is done wholly or not at all" with scenarios {
+  set_time_limit(120s)
+  with_home(() => {
+    link_home("a", "b")
+    scenarios.check_all_or_nothing("b submit glow", reads: ["a history", "b history"])
+  })
+}
+
+test "two such copies can be changed at once" with scenarios {
+  set_time_limit(120s)
+  with_home(() => {
+    link_home("a", "b")
+    scenarios.check_concurrent("a submit glow", "b run --until +1s", reads: [
+      "a history", "b history",
+    ])
+  })
+}
