@@ -41,6 +41,13 @@ test "a mistake is reported with its line" {
   expect problem("routine a\nset tv on").starts_with("line 2: expected 'routine NAME")
 }
 
+test "a lone carriage return ends a comment, and counts as a line" {
+  text = "routine warm\n  set tv on for 10m\n  # and off again\r  set tv off for 1s\n"
+  expect read_at_noon(text) is [:once(warm)] and warm.steps.map(step => step.duration) == [600, 1]
+  expect problem("routine a\r\n  set lamp on for 1s\n\r# a comment\r  set lamp off\r\n")
+    .starts_with("line 5: ")
+}
+
 test "a step takes a whole number of seconds, and at least one" {
   length = each("0s", "-1s", "1500ms", "5", "99999999999999999999h")
   expect problem("routine a\nset tv on for {length}")
