@@ -48,6 +48,43 @@ test "a lone carriage return ends a comment, and counts as a line" {
     .starts_with("line 5: ")
 }
 
+table Ending      | text: Str {
+  line_feed       | "\n"
+  carriage_return | "\r"
+  both            | "\r\n"
+}
+
+type Length = Int where 1 <= it <= 86_400
+type Line = step(Length) | comment(Text) | empty
+
+test "however its lines end, a file has just the steps and lines that were written" (
+  lines: List<(Ending, Line)>,
+  last: Ending,
+) {
+  var text = "routine a\nset tv on for 1s", lengths: List<Int> = [1]
+  for (ending, line) in lines {
+    end_line(edit text, ending)
+    match line {
+      :step(length) => {
+        text.add("set tv on for {length}s")
+        lengths.push(length)
+      }
+      :comment(words) => text.add("#" + words.replace("\r", "").replace("\n", ""))
+      :empty => {}
+    }
+  }
+
+  end_line(edit text, last)
+  expect read_at_noon(text) is [:once(read)]
+    and read.steps.map(step => Int(step.duration)) == lengths
+  expect problem(text + "oops").starts_with("line {lines.size + 3}: ")
+}
+
+fn end_line(edit text: Text, ending: Ending) {
+  if text.ends_with("\r") and ending is :line_feed { text.add(" ") }  // Or the two would be one.
+  text.add(ending.text)
+}
+
 test "a step takes a whole number of seconds, and at least one" {
   length = each("0s", "-1s", "1500ms", "5", "99999999999999999999h")
   expect problem("routine a\nset tv on for {length}")
