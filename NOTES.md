@@ -24,6 +24,7 @@ None.
 13. What a command confirms is saved in the home that it read, and no command harms another home.
 14. A damaged home is refused by every command, and is never repaired or overwritten, even by a run
     that's already playing. README.md says what meddling can't be noticed.
+15. A routine is booked with just the steps and lengths that I wrote, or its file is refused.
 
 ## Other rules
 - Only `run` moves the clock, so no time passes while the engine is dead.
@@ -34,6 +35,8 @@ None.
 - A routine without waits keeps rule 2 like any other. So it passes over gaps that its steps would
   fit, if they'd put it ahead of a routine on one device and behind it on another, or between that
   routine's two steps on one device.
+- No other character ends a line than those in README.md, so a comment goes on past a form feed or
+  a Unicode line separator.
 - The words `without waits` are only special on a `routine` line, so `set without waits for 1s`
   sets a device called `without`.
 - Booked times never move. The slots of an undone routine or a cancelled turn are only offered to

@@ -56,6 +56,9 @@ setting stays after the step ends. Names and settings are single words, and `at 
       set lamp dim for 1m
       set tv on for 1h30m
 
+A line ends at a line feed, a lone carriage return, or a carriage return and then a line feed. A
+file may mix them, and the line numbers in refusals count all three.
+
 The clock is simulated, and starts at midnight on day 1. A TIME is `+10m`, `day 2 07:00`, or `22:30`
 for the next time that the clock shows it.
 

@@ -39,8 +39,10 @@ pub fn parse(text: Str, now: Size, find_device: fn(Str) -> Size?) -> List<Entry>
     }
   }
 
+  // `lines` doesn't end one at a lone carriage return.
+  with_line_feeds = text.replace("\r\n", "\n").replace("\r", "\n")
   var drafts = List<Draft>()
-  for index, line in text.trim_prefix("\u{feff}").lines() {
+  for index, line in with_line_feeds.trim_prefix("\u{feff}").lines() {
     invariant every draft in drafts {
       uses_known_devices(draft.steps, find_device)
         and if draft.when is :once(not_before) { not_before >= now }
