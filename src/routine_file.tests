@@ -86,7 +86,7 @@ fn end_line(edit text: Text, ending: Ending) {
 }
 
 test "a step takes a whole number of seconds, and at least one" {
-  length = each("0s", "-1s", "1500ms", "5", "99999999999999999999h")
+  length = each("0s", "-1s", "1500ms", "1s1ms", "1s1ns", "1.0000001s", "5", "99999999999999999999h")
   expect problem("routine a\nset tv on for {length}")
     .starts_with("line 2: '{length}' isn't a length")
 }

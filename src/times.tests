@@ -10,6 +10,9 @@ test "a time of day is the next one, counting now" {
 }
 
 expect parse("+1h30m", noon) == noon + 5400
+expect parse_length("1.5m") == 90
+expect parse_length("0.5h") == 1800
+expect parse_length("1000ms") == 1
 
 expect parse("day 1 11:59", noon) fails Refusal {
   message: "day 1 11:59 has passed: it's day 1 12:00:00",
@@ -28,6 +31,8 @@ test "what isn't a time is refused" {
     "+",
     "+-5s",
     "+1.5s",
+    "+1s1ns",
+    "+1.0000001s",
     "10m",
     "day 0 1:00",
     "day 2",
