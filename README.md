@@ -56,6 +56,9 @@ setting stays after the step ends. Names and settings are single words, and `at 
       set lamp dim for 1m
       set tv on for 1h30m
 
+A length, in a step or after the `+` in a time, has to come to whole seconds, as `1.5m`, `0.5h` and
+`1000ms` do. Any unit below `ms` is refused, and so is any number with over three decimals.
+
 A line ends at a line feed, a lone carriage return, or a carriage return and then a line feed. A
 file may mix them, and the line numbers in refusals count all three.
 

@@ -68,6 +68,41 @@ test "a refused command saves nothing, even of its good parts" with scenarios {
   })
 }
 
+test "files are booked as they were written, or refused" with scenarios {
+  scenarios.run(main, autostart: false, () => {
+    _ = lines_of("add heater=off lamp=off")
+    for text in [
+      "routine warm at 19:30\n  set heater on for 10m\n  # and off again\r  set heater off for 1s\n",
+      "# Only carriage returns.\rroutine glow at 19:35\rset lamp dim for 1m\r\rset lamp off for 1s\r",
+      "routine whole at 12:00\nset lamp on for 1.5m\nset lamp dim for 0.5h\nset lamp off for 1000ms",
+    ] {
+      expect run_command("home submit -", input: text).exit_code == 0
+    }
+
+    expect_refusal(
+      "home submit -",
+      "line 3: '1s1ns' isn't a length in whole seconds, such as 1s, 10m or 1h30m",
+      "routine tiny at 11:00\n  set lamp on for 1s\n  set lamp off for 1s1ns\n",
+    )
+    expect_refusal(
+      "home run --until +1.0000001s",
+      "'+1.0000001s' isn't a time such as 22:30, +10m or day 2 07:00",
+    )
+    expect lines_of("run") == [
+      "day 1 12:00:00  whole#3 sets lamp to on",
+      "day 1 12:01:30  whole#3 sets lamp to dim",
+      "day 1 12:31:30  whole#3 sets lamp to off",
+      "day 1 12:31:31  whole#3 is done",
+      "day 1 19:30:00  warm#1 sets heater to on",
+      "day 1 19:35:00  glow#2 sets lamp to dim",
+      "day 1 19:36:00  glow#2 sets lamp to off",
+      "day 1 19:36:01  glow#2 is done",
+      "day 1 19:40:00  warm#1 sets heater to off",
+      "day 1 19:40:01  warm#1 is done",
+    ]
+  })
+}
+
 test "each kind of failure has its exit code" with scenarios {
   with_evening(() => {
     expect_refusal(

@@ -24,8 +24,19 @@ pub fn format_time_of_day(at: TimeOfDay) -> Text {
 // Reads a whole number of seconds, written as in 90s or 1h30m.
 pub fn parse_length(text: Str) -> Size? {
   length = try time.parse_duration(text)
-  if length.round_down(1s) != length { return none }
+  if is_too_precise(text) or length.round_down(1s) != length { return none }
   Size.of(length.seconds())
+}
+
+const digit_chars = ascii_set("0123456789")
+const number_chars = ascii_set("0123456789.")
+
+// A Duration drops what's under a microsecond, which can't be written with three decimals of a
+// millisecond or of any larger unit.
+fn is_too_precise(length: Str) -> Bool {
+  has_small_unit = length.split_in(number_chars)
+    .any(unit => time.parse_duration("1{unit}") is some(one) and one < 1ms)
+  has_small_unit or length.split('.').list()[1..].any(rest => rest.skip(0, digit_chars) > 3)
 }
 
 // Reads "+10m", "day 2 07:00" or "22:30", which means the next time that the clock shows it.

@@ -14,6 +14,11 @@ expect parse_length("1.5m") == 90
 expect parse_length("0.5h") == 1800
 expect parse_length("1000ms") == 1
 
+test "a unit below ms or a fourth decimal is refused, even if the seconds are whole" {
+  length = each("1s0ns", "1000000us", "1000000usec", "1s0\u{b5}s", "1s0\u{3bc}s", "1.5000m")
+  expect parse_length(length) is none
+}
+
 expect parse("day 1 11:59", noon) fails Refusal {
   message: "day 1 11:59 has passed: it's day 1 12:00:00",
 }
