@@ -220,6 +220,8 @@ Proved, of what's saved:
 - The files are only written by that checked save. It never replaces `commit` while something that
   it has written to the journal is still to be synced.
 - A command that reads a new `commit` syncs before it uses it.
+- A command opens at most one folder to change, and only locks or writes through an open folder,
+  never by a path.
 
 Where the proofs stop:
 - They don't show that a command passes on just what you asked for, or acts on the planner's answer.
@@ -245,9 +247,11 @@ Only tested:
   refused or ends.
 - On a simulated machine: kills, power cuts, failing disks, damaged files and commands that run at
   once. A script also kills the real program.
+- That a command saves in the home that it read when a folder or a link is swapped, that a save
+  notices damage and leaves it alone, and that copies made with hard links go their own ways.
 - Routines and turns without waits, from the file to what's printed: against the model, and across
   kills.
 - That a run keeps to its speed, and that a long past doesn't make each day slower to replay.
   slow/ten_years.sh times the opening of ten years of repeats.
-- Reading routines, days and times, that `submit` takes each routine in its file, which routine is
-  listed first when several could be, and all that's printed.
+- Reading routines, line endings, lengths, days and times, that `submit` takes each routine in its
+  file, which routine is listed first when several could be, and all that's printed.
