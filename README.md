@@ -220,8 +220,8 @@ Proved, of what's saved:
 - The files are only written by that checked save. It never replaces `commit` while something that
   it has written to the journal is still to be synced.
 - A command that reads a new `commit` syncs before it uses it.
-- A command opens at most one folder to change, and only locks or writes through an open folder,
-  never by a path.
+- A command opens the home's folder at most once, and only takes its lock or writes a file through
+  an open folder, never by a path.
 
 Where the proofs stop:
 - They don't show that a command passes on just what you asked for, or acts on the planner's answer.
