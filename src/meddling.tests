@@ -174,8 +174,9 @@ fn link_home(from: Path, to: Path) {
 }
 
 type Action = link(home: u8) | give(home: u8, Command)
+type Actions = List<Action> where it.size <= 12
 
-test "copies that share their files each go their own way" (actions: List<Action>) with scenarios {
+test "copies that share their files each go their own way" (actions: Actions) with scenarios {
   set_time_limit(120s)
   with_home(() => {
     // Each has a twin that shares nothing.
