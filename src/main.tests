@@ -138,6 +138,69 @@ test "a failure undoes the laundry, but not the movie's use of its plug" with sc
   })
 }
 
+const film = """
+  routine film at 19:00
+    set heater off for 1s
+    set lamp dim for 1s
+    set tv on for 3h
+    set fan off for 1s
+  routine warm at 19:30
+    set heater on for 10m
+    set fan low for 1m
+    set heater off for 1s
+  routine read at 20:00
+    set lamp low for 1h
+  """
+
+test "a routine waits for an idle device, even once the routine ahead is undone" with scenarios {
+  scenarios.run(main, autostart: false, files: [("film.routines", film)], () => {
+    expect lines_of("add lamp=bright tv=off heater=low fan=off") == [
+      "day 1 00:00:00  lamp is added, set to bright",
+      "day 1 00:00:00  tv is added, set to off",
+      "day 1 00:00:00  heater is added, set to low",
+      "day 1 00:00:00  fan is added, set to off",
+    ]
+    expect lines_of("submit film.routines") == [
+      "day 1 00:00:00  film#1 is booked for day 1 19:00:00 to day 1 22:00:03",
+      "day 1 00:00:00  warm#2 is booked for day 1 19:30:00 to day 1 22:01:04",
+      "day 1 00:00:00  read#3 is booked for day 1 20:00:00 to day 1 21:00:00",
+    ]
+    expect lines_of("fail tv --at 20:00").is_empty()
+    expect lines_of("run --until 20:30 --speed 86400") == [
+      "day 1 19:00:00  film#1 sets heater to off",
+      "day 1 19:00:01  film#1 sets lamp to dim",
+      "day 1 19:00:02  film#1 sets tv to on",
+      "day 1 19:30:00  warm#2 sets heater to on",
+      "day 1 20:00:00  tv fails",
+      "day 1 20:00:00  film#1 is undone, as tv is down",
+      "day 1 20:00:00    heater is left as warm#2 set it",
+      "day 1 20:00:00    lamp is restored to bright",
+      "day 1 20:00:00    tv will be restored once it's repaired",
+      "day 1 20:00:00  read#3 sets lamp to low",
+    ]
+    expect lines_of("status") == [
+      "day 1 20:30:00",
+      "lamp    low  held by read#3",
+      "tv      on   down",
+      "heater  on",
+      "fan     off",
+    ]
+    expect lines_of("repair tv --at 20:30")
+      == ["day 1 20:30:00  tv is repaired", "day 1 20:30:00    tv is restored to off"]
+    expect lines_of("versions heater")
+      == ["heater, at first low", "  day 1 19:30:00 to day 1 19:40:00  warm#2  on"]
+
+    // The rest of the plan isn't carried out in a damaged home.
+    scenarios.write_file("home/journal", "scribbled over\n")
+    expect run_command("home run") == CommandResult {
+      exit_code: 4,
+      stderr: "routines: the home's files are damaged, and were left as they are\n",
+    }
+
+    expect scenarios.read_file("home/journal") == "scribbled over\n"
+  })
+}
+
 test "the plan shows the movie fitted in ahead of bedtime" with scenarios {
   with_evening(() => {
     _ = lines_of("run --until 20:50")
