@@ -1,15 +1,14 @@
-// Compares the engine with a slow model that shares none of its code. The model has no queues. It
-// tries every way to place a routine, moves a tick at a time, and keeps one list of all writes.
-// Among too many routines to try every way, it trusts the planner.
+// Compares the engine with a slow model that calls none of its code. The model has no queues. It
+// moves a tick at a time, and keeps one list of all writes.
 import random
 import server/scenarios { CommandResult, power_loss, run_command }
-import ./device { Device }
 import ./fixtures { settings, small_home }
 import ./home { Change, Event, Happening, Home }
 import ./main
+import ./model/placing { Hold }
 import ./order
 import ./planner
-import ./routine { Request, Routine, Step, TimedStep }
+import ./routine { Request, Routine, Step }
 import ./times { end_of_clock }
 import ./timetable { Timetable, Weekday }
 
@@ -18,7 +17,6 @@ type Length = Int where 1 <= it <= 6
 type Delay = Int where 0 <= it <= 12
 
 data Want { device: DeviceNumber, length: Length }
-data Hold { device: Int, setting: Text, from: Int, to: Int }
 
 // A cancelled turn counts as undone too.
 data Run { name: Text = "any", holds: List<Hold>, is_undone: Bool = false, is_done: Bool = false }
@@ -47,42 +45,9 @@ type Model {
 
 fn Model.report(edit self, what: Happening) { @history.push(Event { at: @now, what }) }
 
-fn comes_before(first: [Hold], second: [Hold]) -> Bool {
-  first.any(a => second.any(b => a.device == b.device and a.from < b.to))
-}
-
-fn back_to_back(steps: [Step], start: Int) -> List<Hold> {
-  List.filled_by(steps.size, i => {
-    from = start + steps[..i].sum(step => step.duration)
-    Hold { device: steps[i].device, setting: steps[i].setting, from, to: from + steps[i].duration }
-  })
-}
-
-// Returns the earliest holds for each set of routines that could be the ones ahead.
-fn Model.placements(self, not_before: Int, steps: [Step], without_waits: Bool) -> List<List<Hold>> {
-  live = @runs.filter(run => not run.is_undone)
-  var found = List<List<Hold>>()
-  for choice in 0..1 << live.size {
-    var ahead = List<Hold>(), behind = List<Hold>(), mine = List<Hold>(), time = not_before
-    for i, run in live {
-      if ((choice >> i) & 1) == 1 { ahead.extend(run.holds) } else { behind.extend(run.holds) }
-    }
-
-    if without_waits {
-      while comes_before(back_to_back(steps, time), ahead) { time += @tick }
-      mine = back_to_back(steps, time)
-    } else {
-      for step in steps {
-        while ahead.any(hold => hold.device == step.device and hold.to > time) { time += @tick }
-        mine.append(back_to_back([step], time))
-        time += step.duration
-      }
-    }
-
-    if not comes_before(behind, ahead) and not comes_before(behind, mine) { found.push(mine) }
-  }
-
-  found
+fn Model.place(self, not_before: Int, steps: [Step], without_waits: Bool) -> List<Hold> {
+  booked = @runs.filter(run => not run.is_undone).map(run => copy run.holds)
+  placing.place(Request { name: "any", not_before, steps, without_waits }, booked, @tick)
 }
 
 // Returns the routine that set the device last, of those that haven't been undone, and its setting.
@@ -177,9 +142,6 @@ type Action =
   | pass(Delay)
   | run_out
 
-// The number of placements doubles with each routine, so past this many they aren't all tried.
-const max_searched = 7
-
 fn holds_of(routine: Routine) -> List<Hold> {
   routine.steps.map(step => Hold {
     device: step.device,
@@ -187,23 +149,6 @@ fn holds_of(routine: Routine) -> List<Hold> {
     from: step.start,
     to: step.end,
   })
-}
-
-fn Model.expect_earliest(
-  self,
-  not_before: Int,
-  steps: [Step],
-  without_waits: Bool,
-  holds: List<Hold>,
-) {
-  if without_waits { expect holds == back_to_back(steps, holds[0].from) }
-  if @runs.count(run => not run.is_undone) > max_searched { return }
-
-  options = @placements(not_before, steps, without_waits)
-  expect options.has(holds)
-  for option in options {
-    for i, hold in holds { expect hold.from <= option[i].from }
-  }
 }
 
 fn act(edit home: Home, edit model: Model, action: Action) {
@@ -222,7 +167,7 @@ fn act(edit home: Home, edit model: Model, action: Action) {
       request = Request { name: "any", not_before: home.now + delay, steps, without_waits }
       fitted = planner.fit(request, home.devices, home.routines)
       holds = holds_of(fitted)
-      model.expect_earliest(model.now + delay, request.steps, without_waits, holds)
+      expect holds == model.place(model.now + delay, request.steps, without_waits)
       model.report(:booked(model.runs.size))
       model.runs.push(Run { holds })
       :book(fitted)
@@ -473,28 +418,6 @@ fn next_due(timetable: Timetable, due: Int) -> Int {
   var next = due + day
   while not is_due(timetable, next) { next += day }
   next
-}
-
-// Asks the planner, with queues that are built afresh from the model's runs.
-fn Model.place(self, not_before: Int, steps: [Step], without_waits: Bool) -> List<Hold> {
-  var devices = device_names.map(name => Device(name, "off")), booked = List<Routine>()
-  for number, run in @runs {
-    timed = run.holds.map(hold => TimedStep {
-      device: hold.device,
-      setting: hold.setting,
-      start: hold.from,
-      end: hold.to,
-    })
-
-    booked.push(Routine { name: run.name, steps: timed })
-    if run.is_undone { continue }
-    for step in timed { expect devices[step.device].reserve(step.slot(number)) }
-  }
-
-  request = Request { name: "any", not_before, steps, without_waits }
-  holds = holds_of(planner.fit(request, devices, booked))
-  @expect_earliest(not_before, steps, without_waits, holds)
-  holds
 }
 
 fn Model.book(edit self, name: Str, holds: List<Hold>) {
