@@ -18,8 +18,11 @@ type Delay = Int where 0 <= it <= 12
 
 data Want { device: DeviceNumber, length: Length }
 
-// A cancelled turn counts as undone too.
-data Run { name: Text = "any", holds: List<Hold>, is_undone: Bool = false, is_done: Bool = false }
+type Fate = unfinished | done | undone | cancelled
+
+data Run { name: Text = "any", holds: List<Hold>, fate: Fate = :unfinished }
+
+fn Run.is_dropped(self) -> Bool { @fate is :undone | :cancelled }
 
 data Repeat {
   name: Text,
@@ -46,14 +49,15 @@ type Model {
 fn Model.report(edit self, what: Happening) { @history.push(Event { at: @now, what }) }
 
 fn Model.place(self, not_before: Int, steps: [Step], without_waits: Bool) -> List<Hold> {
-  booked = @runs.filter(run => not run.is_undone).map(run => copy run.holds)
+  booked = @runs.filter(run => not run.is_dropped()).map(run => copy run.holds)
   placing.place(Request { name: "any", not_before, steps, without_waits }, booked, @tick)
 }
 
 // Returns the routine that set the device last, of those that haven't been undone, and its setting.
 fn Model.latest_write(self, device: Int) -> (Int, Text)? {
-  (run, hold) =
-    try @writes.last_where(((run, hold)) => hold.device == device and not @runs[run].is_undone)
+  (run, hold) = try @writes.last_where(
+    ((run, hold)) => hold.device == device and @runs[run].fate is not :undone
+  )
   (run, hold.setting)
 }
 
@@ -67,7 +71,7 @@ fn Model.refresh(edit self) {
 // Reports on each device that the routine had set, in the order that it first set them.
 fn Model.undo(edit self, run: Int, cause: Int) {
   last_to_set = List.filled_by(4, device => @latest_write(device).map(write => write.0))
-  @runs[run].is_undone = true
+  @runs[run].fate = :undone
   @refresh()
   @report(:undone(run, cause))
 
@@ -93,7 +97,7 @@ fn Model.suffer(edit self, fault: Fault) {
   @is_down[fault.device] = fault.is_down
   @report(if fault.is_down { :failed(fault.device) } else { :repaired(fault.device) })
   for (run, hold) in copy @writes {
-    if @is_down[hold.device] and @now < hold.to and not @runs[run].is_undone {
+    if @is_down[hold.device] and @now < hold.to and @runs[run].fate is not :undone {
       @undo(run, hold.device)
     }
   }
@@ -107,8 +111,8 @@ fn Model.suffer(edit self, fault: Fault) {
 fn Model.settle(edit self) {
   for number in 0..@runs.size {
     edit run = @runs[number]
-    if run.is_undone or run.is_done or run.holds.any(hold => hold.to > @now) { continue }
-    run.is_done = true
+    if run.fate is not :unfinished or run.holds.any(hold => hold.to > @now) { continue }
+    run.fate = :done
     @report(:finished(number))
   }
 
@@ -118,7 +122,7 @@ fn Model.settle(edit self) {
   for run in 0..@runs.size {
     step = @runs[run].holds.find_where(hold => hold.from == @now) else continue
     hold = copy @runs[run].holds[step]
-    if @runs[run].is_undone or @writes.has((run, hold)) { continue }
+    if @runs[run].is_dropped() or @writes.has((run, hold)) { continue }
     if @is_down[hold.device] {
       @undo(run, hold.device)
     } else {
@@ -130,7 +134,7 @@ fn Model.settle(edit self) {
 }
 
 fn Model.has_work(self) -> Bool {
-  not @faults.is_empty() or @runs.any(run => not run.is_undone and not run.is_done)
+  not @faults.is_empty() or @runs.any(run => run.fate is :unfinished)
 }
 
 type Wants = List<Want> where 1 <= it.size <= 4
@@ -202,7 +206,7 @@ fn act(edit home: Home, edit model: Model, action: Action) {
   expect home.apply(change) == model.history[reported_before..]
   expect home.now == model.now and settings(home) == model.shown
   expect home.progress.map(progress => progress is :undone(_, _))
-    == model.runs.map(run => run.is_undone)
+    == model.runs.map(run => run.fate is :undone)
   expect order.serial_order(home) is not none
 }
 
@@ -319,7 +323,7 @@ fn Model.status(self) -> List<Text> {
     var line = "{name} {@shown[device]}"
     if @is_down[device] { line.add(" down") }
     for (run, hold) in @writes {
-      if hold.device == device and @now < hold.to and not @runs[run].is_undone {
+      if hold.device == device and @now < hold.to and @runs[run].fate is not :undone {
         line.add(" held by {@label(run)}")
       }
     }
@@ -357,12 +361,12 @@ fn expect_serial_order(model: Model) {
   var serial: List<Text> = ["off", "off", "off", "off"]
   rows = rows_of("order")
   expect rows.size == model.runs.size
-  for place, row in rows[..model.runs.count(run => run.is_done)] {
+  for place, row in rows[..model.runs.count(run => run.fate is :done)] {
     number = List
         .filled_by(model.runs.size, run => "{place + 1} {model.label(run)} ")
         .find_where(start => row.starts_with(start))
       else panic("no routine")
-    expect model.runs[number].is_done
+    expect model.runs[number].fate is :done
     for hold in model.runs[number].holds { serial[hold.device] = hold.setting }
   }
 
@@ -469,8 +473,8 @@ fn Model.stop_repeat(edit self, name: Str) -> Bool {
   repeat = @repeats.remove(@repeats.find_where(repeat => repeat.name == name) else return false)
   @report(:stopped(name))
   for run in repeat.runs {
-    if @runs[run].is_undone or @writes.any(write => write.0 == run) { continue }
-    @runs[run].is_undone = true
+    if @runs[run].is_dropped() or @writes.any(write => write.0 == run) { continue }
+    @runs[run].fate = :cancelled
     @report(:cancelled(run))
   }
 
