@@ -20,7 +20,7 @@ data Want { device: DeviceNumber, length: Length }
 
 type Fate = unfinished | done | undone | cancelled
 
-data Run { name: Text = "any", holds: List<Hold>, fate: Fate = :unfinished }
+data Run { name: Text, holds: List<Hold>, fate: Fate = :unfinished }
 
 fn Run.is_dropped(self) -> Bool { @fate is :undone | :cancelled }
 
@@ -35,7 +35,7 @@ data Repeat {
 data Fault { device: Int, is_down: Bool, at: Int }
 
 type Model {
-  tick: Int = 1,  // Every time is a multiple of this many seconds.
+  tick: Int,  // Every time is a multiple of this many seconds.
   now: Int = 0,
   runs: List<Run> = [],
   repeats: List<Repeat> = [],
@@ -44,6 +44,13 @@ type Model {
   is_down: [Bool; 4] = [false; 4],
   shown: List<Text> = ["off", "off", "off", "off"],
   history: List<Event> = [],
+}
+
+// Starts with four devices that are off.
+fn Model.new(tick: Int) -> Model {
+  var model = Model { tick }
+  for device in 0..4 { model.report(:added(device)) }
+  model
 }
 
 fn Model.report(edit self, what: Happening) { @history.push(Event { at: @now, what }) }
@@ -139,12 +146,64 @@ fn Model.has_work(self) -> Bool {
 
 type Wants = List<Want> where 1 <= it.size <= 4
 
+// One-offs are called "any" too.
+type Name = any | b | c
+type TickOfDay = Int where 0 <= it <= 7
+type SomeDays = List<Weekday> where it.size <= 7  // Every day, if it's empty.
+
+// What a user does. Lengths, delays and times of day are counted in ticks.
 type Action =
   | submit(Delay, Wants, without_waits: Bool)
   | break_down(DeviceNumber, Delay)
   | repair(DeviceNumber, Delay)
   | pass(Delay)
   | run_out
+  | repeat(Name, SomeDays, TickOfDay, Wants, without_waits: Bool)
+  | stop(Name)
+
+type WithoutRepeats = Action where it is not :repeat(_, _, _, _, _) | :stop(_)
+
+// Every step of every routine has a setting of its own, so a device shows who set it.
+fn Model.steps_for(self, wants: Wants) -> List<Step> {
+  List.filled_by(wants.size, i => Step {
+    device: wants[i].device,
+    setting: "v{@history.size}.{i}",
+    duration: wants[i].length * @tick,
+  })
+}
+
+fn Model.timetable_for(self, days: SomeDays, ticks: TickOfDay) -> Timetable {
+  Timetable {
+    days: if days.is_empty() { :daily } else { :weekly(days) },
+    time_of_day: ticks * @tick,
+  }
+}
+
+// Returns false if the action is refused.
+fn Model.act(edit self, action: Action) -> Bool {
+  match action {
+    :submit(delay, wants, without_waits) =>
+      @book("any", @place(@now + delay * @tick, @steps_for(wants), without_waits))
+    :break_down(device, delay) | :repair(device, delay) => {
+      @faults.push(Fault { device, is_down: action is :break_down(_, _), at: @now + delay * @tick })
+      @settle()
+    }
+    :pass(ticks) => for _ in 0..ticks { @pass_tick() }
+    :run_out => {
+      if not @repeats.is_empty() { return false }
+      while @has_work() { @pass_tick() }
+    }
+    :repeat(name, days, ticks, wants, without_waits) => {
+      if Set.of(days).size < days.size { return false }
+      timetable = @timetable_for(days, ticks)
+      steps = @steps_for(wants)
+      return @start_repeat(Repeat { name: name.name, timetable, steps, without_waits })
+    }
+    :stop(name) => return @stop_repeat(name.name)
+  }
+
+  true
+}
 
 fn holds_of(routine: Routine) -> List<Hold> {
   routine.steps.map(step => Hold {
@@ -155,54 +214,29 @@ fn holds_of(routine: Routine) -> List<Hold> {
   })
 }
 
+fn change_for(action: Action, home: Home, model: Model) -> Change {
+  match action {
+    :submit(delay, wants, without_waits) => {
+      steps = model.steps_for(wants)
+      request = Request { name: "any", not_before: home.now + delay, steps, without_waits }
+      :book(planner.fit(request, home.devices, home.routines))
+    }
+    :break_down(device, delay) => :set_health(device, :down, home.now + delay)
+    :repair(device, delay) => :set_health(device, :up, home.now + delay)
+    :pass(seconds) => :advance(home.now + seconds)
+    :run_out => :run_plan(end_of_clock)
+    :repeat(_, _, _, _, _) | :stop(_) => panic("only the command books a repeat's turns")
+  }
+}
+
 fn act(edit home: Home, edit model: Model, action: Action) {
   reported_before = model.history.size
-  change: Change = match action {
-    :submit(delay, wants, without_waits) => {
-      var steps = List<Step>()
-      for i, want in wants {
-        steps.push(Step {
-          device: want.device,
-          setting: "{model.runs.size}.{i}",
-          duration: want.length,
-        })
-      }
-
-      request = Request { name: "any", not_before: home.now + delay, steps, without_waits }
-      fitted = planner.fit(request, home.devices, home.routines)
-      holds = holds_of(fitted)
-      expect holds == model.place(model.now + delay, request.steps, without_waits)
-      model.report(:booked(model.runs.size))
-      model.runs.push(Run { holds })
-      :book(fitted)
-    }
-    :break_down(device, delay) => {
-      model.faults.push(Fault { device, is_down: true, at: model.now + delay })
-      :set_health(device, :down, home.now + delay)
-    }
-    :repair(device, delay) => {
-      model.faults.push(Fault { device, is_down: false, at: model.now + delay })
-      :set_health(device, :up, home.now + delay)
-    }
-    :pass(seconds) => {
-      for _ in 0..seconds {
-        model.now += 1
-        model.settle()
-      }
-
-      :advance(home.now + seconds)
-    }
-    :run_out => {
-      while model.has_work() {
-        model.now += 1
-        model.settle()
-      }
-
-      :run_plan(end_of_clock)
-    }
+  change = change_for(action, home, model)
+  expect model.act(action)
+  if change is :book(routine) {
+    expect holds_of(routine) == model.runs[model.runs.size - 1].holds
   }
 
-  model.settle()
   expect home.apply(change) == model.history[reported_before..]
   expect home.now == model.now and settings(home) == model.shown
   expect home.progress.map(progress => progress is :undone(_, _))
@@ -211,8 +245,8 @@ fn act(edit home: Home, edit model: Model, action: Action) {
 }
 
 // Takes the actions, lets the plan run out, and compares the home with a serial run.
-fn check(actions: [Action]) {
-  var home = small_home(), model = Model {}
+fn check_in_memory(actions: [Action]) {
+  var home = small_home(), model = Model(1)
   for action in actions { act(edit home, edit model, action) }
   while home.next_due() is not none { act(edit home, edit model, :pass(12)) }
   for device in 0..4 { act(edit home, edit model, :repair(device, 0)) }
@@ -249,16 +283,18 @@ fn random_actions(seed: Int, count: Int, has_failures: Bool, mixes_waits: Bool) 
   actions
 }
 
-test "the engine matches the model" (actions: List<Action>) { check(actions) }
+test "the engine matches the model" (actions: List<WithoutRepeats>) { check_in_memory(actions) }
 
 test "it matches on short, crowded evenings" {
   has_failures = each(false, true)
   mixes_waits = each(false, true)
-  for seed in 0..400 { check(random_actions(seed, 12, has_failures, mixes_waits)) }
+  for seed in 0..400 {
+    check_in_memory(random_actions(seed, 12, has_failures, mixes_waits))
+  }
 }
 
 test "it matches over a long history" {
-  check(random_actions(each(0..3), 300, each(false, true), each(false, true)))
+  check_in_memory(random_actions(each(0..3), 300, each(false, true), each(false, true)))
 }
 
 // The rest gives the same actions to the real command, which opens the saved files each time.
@@ -334,20 +370,30 @@ fn Model.status(self) -> List<Text> {
   lines
 }
 
-fn give_command(action: Action, next_run: Int) -> CommandResult {
-  match action {
-    :submit(delay, wants, without_waits) => {
-      var text = "routine any at +{delay}s{ending_for(without_waits)}\n"
-      for i, want in wants {
-        text.add("set {device_names[want.device]} {next_run}.{i} for {want.length}s\n")
-      }
+fn submit_steps(heading: Str, steps: [Step], without_waits: Bool) -> CommandResult {
+  var text = "routine {heading}{ending_for(without_waits)}\n"
+  for step in steps {
+    text.add("set {device_names[step.device]} {step.setting} for {step.duration}s\n")
+  }
 
-      run_command("home submit -", input: text)
-    }
-    :break_down(device, delay) => run_command("home fail {device_names[device]} --at +{delay}s")
-    :repair(device, delay) => run_command("home repair {device_names[device]} --at +{delay}s")
-    :pass(seconds) => run_command("home run --until +{seconds}s")
+  run_command("home submit -", input: text)
+}
+
+fn give_command(action: Action, model: Model) -> CommandResult {
+  match action {
+    :submit(delay, wants, without_waits) =>
+      submit_steps("any at +{delay * model.tick}s", model.steps_for(wants), without_waits)
+    :break_down(device, delay) =>
+      run_command("home fail {device_names[device]} --at +{delay * model.tick}s")
+    :repair(device, delay) =>
+      run_command("home repair {device_names[device]} --at +{delay * model.tick}s")
+    :pass(ticks) => run_command("home run --until +{ticks * model.tick}s")
     :run_out => run_command("home run")
+    :repeat(name, days, ticks, wants, without_waits) => {
+      heading = "{name.name} {every_days_at(model.timetable_for(days, ticks))}"
+      submit_steps(heading, model.steps_for(wants), without_waits)
+    }
+    :stop(name) => run_command("home stop {name.name}")
   }
 }
 
@@ -375,17 +421,21 @@ fn expect_serial_order(model: Model) {
   }
 }
 
-fn check_saved(actions: [Action]) {
+// The actions have to end with the plan run out.
+fn check_command(actions: [Action], tick: Int) {
   scenarios.run(main.main, autostart: false, () => {
-    var home = small_home(), model = Model {}
-    for device in 0..4 { model.report(:added(device)) }
+    var model = Model(tick)
     expect run_command("home add lamp=off plug=off tv=off fan=off") == model.printed_from(0)
 
-    for action in actions + [:run_out] {
+    for action in actions {
       reported_before = model.history.size
-      result = give_command(action, model.runs.size)
-      act(edit home, edit model, action)
-      expect result == model.printed_from(reported_before)
+      result = give_command(action, model)
+      if model.act(action) {
+        expect result == model.printed_from(reported_before)
+      } else {
+        expect result.exit_code == 1 and result.stdout == ""
+      }
+
       power_loss()
       expect rows_of("status") == model.status()
     }
@@ -395,20 +445,24 @@ fn check_saved(actions: [Action]) {
   })
 }
 
-// Few enough to be quick.
-type Evening = List<Action> where it.size <= 20
+fn check_evening(actions: [Action]) {
+  check_in_memory(actions + [:run_out])
+  check_command(actions + [:run_out], tick: 1)
+}
+
+// These are few enough to be quick.
+type Evening = List<WithoutRepeats> where it.size <= 20
+type Weeks = List<Action> where it.size <= 20
 
 test "the command and its saved files match the model" (actions: Evening) with scenarios {
-  check_saved(actions)
+  check_evening(actions)
 }
 
 test "they match on crowded evenings with failures" with scenarios {
-  check_saved(random_actions(each(0..40), 20, true, each(false, true)))
+  check_evening(random_actions(each(0..40), 20, true, each(false, true)))
 }
 
-// The rest adds repeats. A tick is three hours here, so that ties are common and weeks go by.
-
-const long_tick = day / 8
+// The rest adds repeats.
 
 fn is_due(timetable: Timetable, at: Int) -> Bool {
   names: [Str] = ["mon", "tue", "wed", "thu", "fri", "sat", "sun"]
@@ -454,7 +508,7 @@ fn Model.pass_tick(edit self) {
 // Returns false if it's refused.
 fn Model.start_repeat(edit self, repeat: Repeat) -> Bool {
   if @repeats.any(other => other.name == repeat.name) { return false }
-  for due in 0..7 * day by long_tick {
+  for due in 0..7 * day by @tick {
     if is_due(repeat.timetable, due)
         and due + repeat.steps.sum(step => step.duration) > next_due(repeat.timetable, due) {
       return false
@@ -464,7 +518,7 @@ fn Model.start_repeat(edit self, repeat: Repeat) -> Bool {
   @report(:repeats(repeat.name, repeat.timetable, repeat.without_waits))
   @repeats.push(repeat)
   now = @now
-  for due in now..=now + day by long_tick { @offer_turn(@repeats.size - 1, due) }
+  for due in now..=now + day by @tick { @offer_turn(@repeats.size - 1, due) }
   true
 }
 
@@ -481,122 +535,36 @@ fn Model.stop_repeat(edit self, name: Str) -> Bool {
   true
 }
 
-// One-offs are called "any" too.
-type Name = any | b | c
-type TickOfDay = Int where 0 <= it <= 7
-type SomeDays = List<Weekday> where it.size <= 7  // Every day, if it's empty.
-
-type Wish =
-  | plain(Action)
-  | repeat(Name, SomeDays, TickOfDay, Wants, without_waits: Bool)
-  | stop(Name)
-
-fn long_steps(wants: Wants, tag: Str) -> List<Step> {
-  List.filled_by(wants.size, i => Step {
-    device: wants[i].device,
-    setting: "{tag}.{i}",
-    duration: wants[i].length * long_tick,
-  })
+// A tick is three hours here, so that ties are common and weeks go by.
+fn check_weeks(actions: [Action]) {
+  check_command(actions + [:pass(12), :stop(:any), :stop(:b), :stop(:c), :run_out], tick: day / 8)
 }
 
-fn submit_steps(heading: Str, steps: [Step]) -> CommandResult {
-  lines = steps.map(step => "set {device_names[step.device]} {step.setting} for {step.duration}s")
-  run_command("home submit -", input: "routine {heading}\n{lines.join("\n")}")
-}
-
-// Gives the wish to the command and to the model. Returns the command's result, and whether the
-// model accepted it.
-fn grant(edit model: Model, wish: Wish) -> (CommandResult, Bool) {
-  tag = "v{model.history.size}"
-  match wish {
-    :repeat(name, days, tick, wants, without_waits) => {
-      timetable = Timetable {
-        days: if days.is_empty() { :daily } else { :weekly(days) },
-        time_of_day: tick * long_tick,
-      }
-
-      steps = long_steps(wants, tag)
-      (
-        submit_steps("{name.name} {every_days_at(timetable)}{ending_for(without_waits)}", steps),
-        Set.of(days).size == days.size
-          and model.start_repeat(Repeat { name: name.name, timetable, steps, without_waits }),
-      )
-    }
-    :stop(name) => (run_command("home stop {name.name}"), model.stop_repeat(name.name))
-    :plain(:submit(delay, wants, without_waits)) => {
-      steps = long_steps(wants, tag)
-      model.book("any", model.place(model.now + delay * long_tick, steps, without_waits))
-      (submit_steps("any at +{delay * long_tick}s{ending_for(without_waits)}", steps), true)
-    }
-    :plain(:break_down(device, delay) | :repair(device, delay)) => {
-      is_down = wish is :plain(:break_down(_, _))
-      model.faults.push(Fault { device, is_down, at: model.now + delay * long_tick })
-      model.settle()
-      verb = if is_down { "fail" } else { "repair" }
-      (run_command("home {verb} {device_names[device]} --at +{delay * long_tick}s"), true)
-    }
-    :plain(:pass(ticks)) => {
-      for _ in 0..ticks { model.pass_tick() }
-      (run_command("home run --until +{ticks * long_tick}s"), true)
-    }
-    :plain(:run_out) => {
-      while model.repeats.is_empty() and model.has_work() { model.pass_tick() }
-      (run_command("home run"), model.repeats.is_empty())
-    }
-  }
-}
-
-fn check_wishes(wishes: [Wish]) {
-  scenarios.run(main.main, autostart: false, () => {
-    var model = Model { tick: long_tick }
-    for device in 0..4 { model.report(:added(device)) }
-    expect run_command("home add lamp=off plug=off tv=off fan=off") == model.printed_from(0)
-
-    ending: List<Wish> = [:plain(:pass(12)), :stop(:any), :stop(:b), :stop(:c), :plain(:run_out)]
-    for wish in wishes + ending {
-      reported_before = model.history.size
-      (result, is_accepted) = grant(edit model, wish)
-      if is_accepted {
-        expect result == model.printed_from(reported_before)
-      } else {
-        expect result.exit_code == 1 and result.stdout == ""
-      }
-
-      power_loss()
-      expect rows_of("status") == model.status()
-    }
-
-    expect run_command("home history") == model.printed_from(0)
-    expect_serial_order(model)
-  })
-}
-
-fn random_wishes(seed: Int, count: Int, mixes_waits: Bool) -> List<Wish> {
-  var rng = random.new(u64(seed)), wishes = List<Wish>()
+// Turns most of the routines of `random_actions` into repeats, and stops some of those.
+fn random_weeks(seed: Int, count: Int, mixes_waits: Bool) -> List<Action> {
+  var rng = random.new(u64(seed)), actions = List<Action>()
   for action in random_actions(seed, count, seed % 2 == 0, mixes_waits) {
     name = Name.all[rng.below(3)]
     if action is :submit(_, wants, without_waits) and rng.below(3) > 0 {
       var days = copy Weekday.all[..]
       rng.shuffle(edit days)
       days.truncate(rng.below(2) * rng.below(8))
-      wishes.push(
+      actions.push(
         :repeat(name, days, rng.below(8), wants.first_items(1 + rng.below(3)), without_waits)
       )
     } else {
-      wishes.push(:plain(action))
+      actions.push(action)
     }
 
-    if rng.below(3) == 0 { wishes.push(:plain(:pass(rng.below(13)))) }
-    if rng.below(8) == 0 { wishes.push(:stop(name)) }
+    if rng.below(3) == 0 { actions.push(:pass(rng.below(13))) }
+    if rng.below(8) == 0 { actions.push(:stop(name)) }
   }
 
-  wishes
+  actions
 }
 
-type Wishes = List<Wish> where it.size <= 20
-
-test "repeats match the model" (wishes: Wishes) with scenarios { check_wishes(wishes) }
+test "repeats match the model" (actions: Weeks) with scenarios { check_weeks(actions) }
 
 test "they match over crowded weeks" with scenarios {
-  check_wishes(random_wishes(each(0..40), 30, each(false, true)))
+  check_weeks(random_weeks(each(0..40), 30, each(false, true)))
 }
