@@ -4,32 +4,18 @@ import server/scenarios {
   CommandResult, check_all_or_nothing, check_concurrent, power_loss, run_command, set_disk_fault,
   start_command, wait,
 }
+import ./scenes { Setup, expect_refusal, lines_of, with_home }
 
 const evening: Str = embed "../examples/evening.routines"
 
-// Runs a command on the home that has to succeed, and returns its lines.
-fn lines_of(command: Str) -> List<Text> {
-  result = run_command("home {command}")
-  expect result.exit_code == 0 and result.stderr == ""
-  result.stdout.lines().map(line => copy line)
-}
-
-// Starts with a home in which the evening's routines are booked.
-fn with_evening(scene: fn()) {
-  scenarios.run(main, autostart: false, files: [("evening", evening)], () => {
-    _ = lines_of("add lamp=bright hall=off plug=off tv=off")
-    _ = lines_of("submit evening")
-    scene()
-  })
-}
-
-fn expect_refusal(arguments: Str, message: Str, input: [u8] = []) {
-  expect run_command(arguments, input: input)
-    == CommandResult { exit_code: 1, stderr: "routines: {message}\n" }
+const booked_evening = Setup {
+  devices: "lamp=bright hall=off plug=off tv=off",
+  files: [("evening", evening)],
+  submitted: "evening",
 }
 
 test "an evening runs in two parts" with scenarios {
-  with_evening(() => {
+  with_home(booked_evening, () => {
     expect lines_of("run --until 20:30") == [
       "day 1 20:00:00  laundry#1 sets plug to washer",
       "day 1 20:15:00  movie#3 sets lamp to dim",
@@ -49,28 +35,22 @@ test "an evening runs in two parts" with scenarios {
 }
 
 test "a refused command saves nothing, even of its good parts" with scenarios {
-  with_evening(() => {
-    before = scenarios.read_file_bytes("home/journal")
-    expect_refusal("home add fan=off fan=on", "there's already a device called fan")
-    expect_refusal("home add fan", "'fan' needs a setting, as in lamp=off")
-    expect_refusal("home add fan=", "in 'fan=', the name and the setting each have to be one word")
+  with_home(booked_evening, () => {
+    expect_refusal("add fan=off fan=on", "there's already a device called fan")
+    expect_refusal("add fan", "'fan' needs a setting, as in lamp=off")
+    expect_refusal("add fan=", "in 'fan=', the name and the setting each have to be one word")
+    expect_refusal("run --until dusk", "'dusk' isn't a time such as 22:30, +10m or day 2 07:00")
+    expect_refusal("submit -", "the file isn't UTF-8", [0xff])
     expect_refusal(
-      "home run --until dusk",
-      "'dusk' isn't a time such as 22:30, +10m or day 2 07:00",
-    )
-    expect_refusal("home submit -", "the file isn't UTF-8", [0xff])
-    expect_refusal(
-      "home submit -",
+      "submit -",
       "last would run past the end of the clock",
       "{evening}routine last at day 833999930995 00:00\nset tv on for 48h",
     )
-    expect scenarios.read_file_bytes("home/journal") == before
   })
 }
 
 test "files are booked as they were written, or refused" with scenarios {
-  scenarios.run(main, autostart: false, () => {
-    _ = lines_of("add heater=off lamp=off")
+  with_home(Setup { devices: "heater=off lamp=off" }, () => {
     for text in [
       "routine warm at 19:30\n  set heater on for 10m\n  # and off again\r  set heater off for 1s\n",
       "# Only carriage returns.\rroutine glow at 19:35\rset lamp dim for 1m\r\rset lamp off for 1s\r",
@@ -80,12 +60,12 @@ test "files are booked as they were written, or refused" with scenarios {
     }
 
     expect_refusal(
-      "home submit -",
+      "submit -",
       "line 3: '1s1ns' isn't a length in whole seconds, such as 1s, 10m or 1h30m",
       "routine tiny at 11:00\n  set lamp on for 1s\n  set lamp off for 1s1ns\n",
     )
     expect_refusal(
-      "home run --until +1.0000001s",
+      "run --until +1.0000001s",
       "'+1.0000001s' isn't a time such as 22:30, +10m or day 2 07:00",
     )
     expect lines_of("run") == [
@@ -104,10 +84,11 @@ test "files are booked as they were written, or refused" with scenarios {
 }
 
 test "each kind of failure has its exit code" with scenarios {
-  with_evening(() => {
+  with_home(booked_evening, () => {
     expect_refusal(
-      "hmoe {each("status", "run")}",
+      each("status", "run"),
       "there's no home in that folder yet: start with 'add'",
+      folder: "hmoe",
     )
     expect run_command("home dance").exit_code == 2
     expect run_command("home submit missing").exit_code == 3
@@ -122,7 +103,7 @@ test "each kind of failure has its exit code" with scenarios {
 }
 
 test "a failure undoes the laundry, but not the movie's use of its plug" with scenarios {
-  with_evening(() => {
+  with_home(booked_evening, () => {
     expect lines_of("fail hall --at 20:47").is_empty()
     expect lines_of("run --until 20:48")[4..] == [
       "day 1 20:47:00  hall fails",
@@ -134,7 +115,7 @@ test "a failure undoes the laundry, but not the movie's use of its plug" with sc
     expect lines_of("fail hall").is_empty()
     expect lines_of("repair hall")
       == ["day 1 20:48:00  hall is repaired", "day 1 20:48:00    hall is restored to off"]
-    expect_refusal("home fail oven", "there's no device called oven")
+    expect_refusal("fail oven", "there's no device called oven")
   })
 }
 
@@ -153,13 +134,8 @@ const film = """
   """
 
 test "a routine waits for an idle device, even once the routine ahead is undone" with scenarios {
-  scenarios.run(main, autostart: false, files: [("film.routines", film)], () => {
-    expect lines_of("add lamp=bright tv=off heater=low fan=off") == [
-      "day 1 00:00:00  lamp is added, set to bright",
-      "day 1 00:00:00  tv is added, set to off",
-      "day 1 00:00:00  heater is added, set to low",
-      "day 1 00:00:00  fan is added, set to off",
-    ]
+  devices = "lamp=bright tv=off heater=low fan=off"
+  with_home(Setup { devices, files: [("film.routines", film)] }, () => {
     expect lines_of("submit film.routines") == [
       "day 1 00:00:00  film#1 is booked for day 1 19:00:00 to day 1 22:00:03",
       "day 1 00:00:00  warm#2 is booked for day 1 19:30:00 to day 1 22:01:04",
@@ -202,7 +178,7 @@ test "a routine waits for an idle device, even once the routine ahead is undone"
 }
 
 test "the plan shows the movie fitted in ahead of bedtime" with scenarios {
-  with_evening(() => {
+  with_home(booked_evening, () => {
     _ = lines_of("run --until 20:50")
     _ = lines_of("fail tv --at 7:00")
     expect lines_of("plan") == [
@@ -228,7 +204,7 @@ test "the plan shows the movie fitted in ahead of bedtime" with scenarios {
 
 test "an undone routine leaves the order and the versions, but stays in the history"
     with scenarios {
-  with_evening(() => {
+  with_home(booked_evening, () => {
     _ = lines_of("fail tv --at 21:00")
     _ = lines_of("repair tv --at 21:30")
     earlier = lines_of("history")
@@ -248,7 +224,7 @@ test "an undone routine leaves the order and the versions, but stays in the hist
 }
 
 test "a reader that goes away ends the command with 141, and its change is kept" with scenarios {
-  with_evening(() => {
+  with_home(booked_evening, () => {
     process = start_command("home run")
     process.close_output()
     expect process.wait_for_exit(1m) == 141
@@ -258,7 +234,7 @@ test "a reader that goes away ends the command with 141, and its change is kept"
 
 test "a run that is killed goes on from where it was, and ends as an unbroken one does"
     with scenarios {
-  with_evening(() => {
+  with_home(booked_evening, () => {
     _ = run_command("twin add lamp=bright hall=off plug=off tv=off")
     _ = run_command("twin submit evening")
     unbroken = run_command("twin run").stdout
@@ -274,7 +250,7 @@ test "a run that is killed goes on from where it was, and ends as an unbroken on
 }
 
 test "routines and failures can arrive while the plan is playing" with scenarios {
-  with_evening(() => {
+  with_home(booked_evening, () => {
     process = start_command("home run --speed 60 --until 0:10:30")
     wait(2500ms)
     _ = run_command("home submit -", input: "routine snack\nset hall on for 1m\nset tv on for 1m")
@@ -289,7 +265,7 @@ test "routines and failures can arrive while the plan is playing" with scenarios
 }
 
 test "a run that's playing stops at its next save once its journal is damaged" with scenarios {
-  with_evening(() => {
+  with_home(booked_evening, () => {
     _ = run_command("a add lamp=off")
     _ = run_command("a submit -", input: "routine x\nset lamp on for 2s\nset lamp dim for 2s")
     process = start_command("a run --speed 1")
@@ -310,7 +286,7 @@ test "a run that's playing stops at its next save once its journal is damaged" w
 }
 
 test "a slow run stops when another run overtakes it" with scenarios {
-  with_evening(() => {
+  with_home(booked_evening, () => {
     process = start_command("home run --speed 1 {each("", "--until 20:00")}")
     wait(1500ms)
     _ = lines_of("run")
@@ -320,7 +296,7 @@ test "a slow run stops when another run overtakes it" with scenarios {
 }
 
 test "a minute at speed 1 takes a minute, even on a slow disk" with scenarios {
-  with_evening(() => {
+  with_home(booked_evening, () => {
     set_disk_fault(:slow(100ms))
     expect start_command("home run --speed 1 --until +1m").wait_for_exit(61s) == 0
   })
@@ -332,7 +308,7 @@ type SyncMs = Int where 0 <= it <= 200  // So a save takes less than a second.
 
 test "a run keeps to its speed" (speed: Speed, seconds: PlayingSeconds, sync: SyncMs)
     with scenarios {
-  with_evening(() => {
+  with_home(booked_evening, () => {
     set_disk_fault(:slow(1ms * sync))
     began = Clock.monotonic()
     _ = lines_of("run --speed {speed} --until +{speed * seconds}s")
@@ -341,7 +317,7 @@ test "a run keeps to its speed" (speed: Speed, seconds: PlayingSeconds, sync: Sy
 }
 
 test "a run that was held up doesn't race to make up the time" with scenarios {
-  with_evening(() => {
+  with_home(booked_evening, () => {
     process = start_command("home run --speed 1 --until +20s")
     wait(1500ms)
     scenarios.main_host().pause(1m)
@@ -351,7 +327,7 @@ test "a run that was held up doesn't race to make up the time" with scenarios {
 }
 
 test "another command gets its turn while a run can't keep up" with scenarios {
-  with_evening(() => {
+  with_home(booked_evening, () => {
     set_disk_fault(:slow(500ms))
     process = start_command("home run --speed 1 --until +1m")
     wait(2s)
@@ -372,7 +348,7 @@ const reads: List<Text> = ["home status", "home plan", "home history"]
 
 test "whatever fails, a command is done wholly or not at all" with scenarios {
   set_time_limit(120s)
-  with_evening(() => {
+  with_home(booked_evening, () => {
     _ = lines_of("run --until 20:47")
     check_all_or_nothing(each(Writer.all).arguments, reads: reads)
   })
@@ -388,7 +364,7 @@ test "whatever fails, a new home is made wholly or not at all" with scenarios {
 
 test "whatever fails while the plan plays, the next run finishes it" with scenarios {
   set_time_limit(120s)
-  with_evening(() => {
+  with_home(booked_evening, () => {
     _ = run_command("twin add lamp=bright hall=off plug=off tv=off")
     _ = run_command("twin submit evening")
     for home in ["home", "twin"] { _ = run_command("{home} fail tv --at 21:00") }
@@ -404,7 +380,7 @@ test "whatever fails while the plan plays, the next run finishes it" with scenar
 }
 
 test "a booking that the history shows after a file error outlasts a power cut" with scenarios {
-  with_evening(() => {
+  with_home(booked_evening, () => {
     set_disk_fault(:error_after(3))  // Only the last sync of the commit fails.
     expect run_command("home submit evening").exit_code == 3
     set_disk_fault(:ok)
@@ -419,7 +395,7 @@ test "a booking that the history shows after a file error outlasts a power cut" 
 test "wherever a writer is killed, a power cut takes back nothing that was said afterward"
     with scenarios {
   set_time_limit(120s)
-  with_evening(() => {
+  with_home(booked_evening, () => {
     _ = lines_of("run --until 20:47")
     (writer, operation) = (each(Writer.all), each(1..=60))
     (_, kill) = sim.pause_at_file_operation(
@@ -443,7 +419,7 @@ test "wherever a writer is killed, a power cut takes back nothing that was said 
 test "two commands at once act as if one ran after the other" with scenarios {
   set_time_limit(120s)
   commands_tried = Writer.all.map(writer => writer.arguments) + ["home history"]
-  with_evening(() => {
+  with_home(booked_evening, () => {
     _ = lines_of("run --until 20:47")
     check_concurrent(each(commands_tried), each(commands_tried), reads: reads)
   })

@@ -4,7 +4,7 @@ import file_details
 import io
 import sim
 import server/scenarios { CommandResult, run_command, set_disk_fault, start_command, wait }
-import ./main
+import ./scenes { HomeFile, Setup, files_of, output_of, with_home }
 
 const blink = "routine blink every day at 00:00\nset lamp on for 1s\nset lamp off for 1s"
 const glow = "routine glow\nset lamp dim for 1m"
@@ -20,28 +20,12 @@ table Command | arguments: Str              | fifths: Int {
   history     | "history"                   | 1
 }
 
-// Runs a command that has to succeed, and returns what it prints.
-fn output_of(arguments: Str) -> Text {
-  result = run_command(arguments)
-  expect result.exit_code == 0 and result.stderr == ""
-  result.stdout
-}
-
-// Starts with a home called a, in which something happens in each of the next two seconds.
-fn with_home(scene: fn() fails io.Error) {
-  scenarios.run(main.main, autostart: false, files: [("blink", blink), ("glow", glow)], () => {
-    _ = output_of("a add lamp=off")
-    _ = output_of("a submit blink")
-    scene() catch error { panic("{error}") }
-  })
-}
-
-type HomeFile = journal | commit
-
-fn files_of(home: Str) -> List<List<u8>?> {
-  HomeFile.all.map(
-    file => some(io.read("./{home}/{file.name}")) catch io.Error { reason: :missing, .. } { none }
-  )
+// Something happens in this home in each of the next two seconds.
+const blinking_a = Setup {
+  folder: "a",
+  devices: "lamp=off",
+  files: [("blink", blink), ("glow", glow)],
+  submitted: "blink",
 }
 
 fn copy_home(from: Path, to: Path) {
@@ -68,7 +52,7 @@ fn interrupted(command: Command, meddle: concurrent fn() fails io.Error) -> Comm
 
 test "a command keeps to one home, even if another is given its name" with scenarios {
   set_time_limit(120s)
-  with_home(() => {
+  with_home(blinking_a, () => {
     // b's journal starts with all of a's, so no checksum can tell that it's another home.
     copy_home("a", "b")
     _ = output_of("b submit glow")
@@ -135,7 +119,7 @@ test "whenever a home is damaged, no more is saved in it or confirmed" (
   damage: Damage,
 ) with scenarios {
   set_time_limit(120s)
-  with_home(() => {
+  with_home(blinking_a, () => {
     _ = output_of("b add lamp=dim a_device_that_makes_this_the_longer_journal=off")
     _ = output_of("b submit blink")
     committed_size = io.read("a/journal").size
@@ -178,7 +162,7 @@ type Actions = List<Action> where it.size <= 12
 
 test "copies that share their files each go their own way" (actions: Actions) with scenarios {
   set_time_limit(120s)
-  with_home(() => {
+  with_home(blinking_a, () => {
     // Each has a twin that shares nothing.
     copy_home("a", "home0")
     copy_home("a", "twin0")
@@ -203,7 +187,7 @@ test "copies that share their files each go their own way" (actions: Actions) wi
 
 test "so does one that's made in the middle of a command" with scenarios {
   set_time_limit(120s)
-  with_home(() => {
+  with_home(blinking_a, () => {
     command = each(Command.submit, Command.play)
     copy_home("a", "a_twin")
     expected = run_command("a_twin {command.arguments}")
@@ -220,7 +204,7 @@ test "so does one that's made in the middle of a command" with scenarios {
 
 test "whatever fails, a change to such a copy is done wholly or not at all" with scenarios {
   set_time_limit(120s)
-  with_home(() => {
+  with_home(blinking_a, () => {
     link_home("a", "b")
     scenarios.check_all_or_nothing("b submit glow", reads: ["a history", "b history"])
   })
@@ -228,7 +212,7 @@ test "whatever fails, a change to such a copy is done wholly or not at all" with
 
 test "two such copies can be changed at once" with scenarios {
   set_time_limit(120s)
-  with_home(() => {
+  with_home(blinking_a, () => {
     link_home("a", "b")
     scenarios.check_concurrent("a submit glow", "b run --until +1s", reads: [
       "a history", "b history",

@@ -1,8 +1,6 @@
 // These tests give repeats to the real command, on a simulated machine.
-import server/scenarios {
-  CommandResult, check_all_or_nothing, check_concurrent, run_command, start_command, wait,
-}
-import ./main
+import server/scenarios { check_all_or_nothing, check_concurrent, run_command, start_command, wait }
+import ./scenes { Setup, expect_refusal, lines_of, submit, with_home }
 
 const week = """
   routine charge at 06:00
@@ -17,35 +15,13 @@ const week = """
     set lamp night-light for 10m
   """
 
-// Runs a command on the home that has to succeed, and returns its lines.
-fn lines_of(command: Str, input: Str = "") -> List<Text> {
-  result = run_command("home {command}", input: input)
-  expect result.exit_code == 0 and result.stderr == ""
-  result.stdout.lines().map(line => copy line)
-}
-
-fn submit(text: Str) -> List<Text> { lines_of("submit -", text) }
-
-fn expect_refusal(command: Str, message: Str, input: Str = "") {
-  before = scenarios.read_file_bytes("home/journal")
-  expect run_command("home {command}", input: input)
-    == CommandResult { exit_code: 1, stderr: "routines: {message}\n" }
-  expect scenarios.read_file_bytes("home/journal") == before
-}
+const lamp_and_plug = Setup { devices: "lamp=off plug=off", files: [("week", week)] }
 
 const unbounded =
   "while routines repeat, run needs --until at most 366 days ahead, or --speed at most 31622400"
 
-fn with_home(scene: fn()) {
-  scenarios.run(main.main, autostart: false, files: [("week", week)], () => {
-    expect lines_of("add lamp=off plug=off")
-      == ["day 1 00:00:00  lamp is added, set to off", "day 1 00:00:00  plug is added, set to off"]
-    scene()
-  })
-}
-
 test "a week's turns are booked, skipped, undone and cancelled" with scenarios {
-  with_home(() => {
+  with_home(lamp_and_plug, () => {
     expect lines_of("submit week") == [
       "day 1 00:00:00  charge#1 is booked for day 1 06:00:00 to day 2 08:00:00",
       "day 1 00:00:00  coffee repeats every day at 07:00:00",
@@ -108,7 +84,7 @@ test "a week's turns are booked, skipped, undone and cancelled" with scenarios {
 }
 
 test "the plan ends with the repeats, oldest first" with scenarios {
-  with_home(() => {
+  with_home(lamp_and_plug, () => {
     _ = lines_of("submit week")
     _ = lines_of("fail lamp --at 23:00")
     expect lines_of("plan").last_items(4) == [
@@ -124,7 +100,7 @@ const nightly = "routine dark every day at 0:00\nset lamp dim for 1h\n"
 
 test "submit books the turns that are due now and in 24 hours, before the next routine"
     with scenarios {
-  with_home(() => {
+  with_home(lamp_and_plug, () => {
     expect submit("{nightly}routine dark\nset lamp on for 1m") == [
       "day 1 00:00:00  dark repeats every day at 00:00:00",
       "day 1 00:00:00  dark#1 is booked for day 1 00:00:00 to day 1 01:00:00",
@@ -136,7 +112,7 @@ test "submit books the turns that are due now and in 24 hours, before the next r
 }
 
 test "a name can't repeat twice" with scenarios {
-  with_home(() => {
+  with_home(lamp_and_plug, () => {
     expect_refusal("submit -", "line 3: dark already repeats", nightly + nightly)
     _ = submit(nightly)
     expect_refusal("submit -", "line 9: dark already repeats", week)
@@ -144,7 +120,7 @@ test "a name can't repeat twice" with scenarios {
 }
 
 test "a turn may end just as the next is due, but no later" with scenarios {
-  with_home(() => {
+  with_home(lamp_and_plug, () => {
     (wait, report) = each(
       ("23h", "dark#2 is booked for day 1 23:00:00 to day 2 00:00:00"),
       ("23h1s", "dark is skipped for day 1 00:00:00, as it can't end by day 2 00:00:00"),
@@ -158,7 +134,7 @@ test "a turn may end just as the next is due, but no later" with scenarios {
 const weekly = "routine bins every sun at 20:00\nset lamp red for 1h\n"
 
 test "while anything repeats, a run's stop or its speed has to be within 366 days" with scenarios {
-  with_home(() => {
+  with_home(lamp_and_plug, () => {
     _ = submit(weekly)
     for options in ["--until +366d1s", "--speed 31622401", "--until +366d1s --speed 31622401"] {
       expect_refusal("run {options}", unbounded)
@@ -176,7 +152,7 @@ test "while anything repeats, a run's stop or its speed has to be within 366 day
 }
 
 test "a run that's playing heeds a new repeat, even with nothing booked" with scenarios {
-  with_home(() => {
+  with_home(lamp_and_plug, () => {
     _ = submit("routine nap\nset plug on for 36h")
     process = start_command("home run --speed 86400")
     wait(1500ms)
@@ -193,7 +169,7 @@ test "a run that's playing heeds a new repeat, even with nothing booked" with sc
 }
 
 test "a run that's too fast for a new repeat is refused from then on" with scenarios {
-  with_home(() => {
+  with_home(lamp_and_plug, () => {
     process = start_command("home run --speed {400 * 86_400} --until +4000d")
     wait(1500ms)
     _ = submit(weekly)
@@ -203,7 +179,7 @@ test "a run that's too fast for a new repeat is refused from then on" with scena
 }
 
 test "turns past the end of the clock are skipped, and a run ends there" with scenarios {
-  with_home(() => {
+  with_home(lamp_and_plug, () => {
     _ = lines_of("run --until 'day 833999930995 00:00'")
     _ = submit("routine late every day at 12:00\nset lamp on for 1h")
     expect lines_of("run --speed 86400") == [
@@ -214,7 +190,7 @@ test "turns past the end of the clock are skipped, and a run ends there" with sc
 }
 
 test "a stop cancels each waiting turn, leaves one-offs alone, and frees the slots" with scenarios {
-  with_home(() => {
+  with_home(lamp_and_plug, () => {
     _ = submit("routine long\nset lamp on for 2h\n{nightly}routine dark\nset lamp on for 1h")
     expect lines_of("stop dark") == [
       "day 1 00:00:00  dark no longer repeats",
@@ -234,7 +210,7 @@ test "a stop cancels each waiting turn, leaves one-offs alone, and frees the slo
 }
 
 test "only a name that repeats can be stopped, and it may then repeat again" with scenarios {
-  with_home(() => {
+  with_home(lamp_and_plug, () => {
     _ = lines_of("submit week")
     _ = lines_of("stop coffee")
     for name in ["coffee", "charge", "tea"] {
@@ -249,7 +225,7 @@ test "only a name that repeats can be stopped, and it may then repeat again" wit
 
 test "a run that's playing ends once the last repeat is stopped and its turn is done"
     with scenarios {
-  with_home(() => {
+  with_home(lamp_and_plug, () => {
     _ = submit(nightly)
     process = start_command("home run --speed 600")
     wait(1500ms)
@@ -261,7 +237,7 @@ test "a run that's playing ends once the last repeat is stopped and its turn is 
 
 // Gives the home and its twin the week's routines, and runs the twin for a week without a break.
 fn with_twin(scene: fn()) {
-  with_home(() => {
+  with_home(lamp_and_plug, () => {
     _ = run_command("twin add lamp=off plug=off")
     for command in [
       "submit week",
@@ -311,7 +287,7 @@ const writers: List<Text> = ["home submit nightly", "home stop dark", "home run 
 const reads: List<Text> = ["home plan", "home history"]
 
 fn with_writers(scene: fn()) {
-  with_home(() => {
+  with_home(lamp_and_plug, () => {
     scenarios.write_file("nightly", "routine night every day at 0:00\nset lamp off for 1h")
     _ = lines_of("submit week")
     scene()

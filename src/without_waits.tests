@@ -1,6 +1,6 @@
 // These tests give routines without waits to the real command, on a simulated machine.
-import server/scenarios { CommandResult, check_concurrent, run_command }
-import ./main
+import server/scenarios { check_concurrent, run_command }
+import ./scenes { Setup, expect_refusal, lines_of, submit, with_home }
 
 const evening = """
   routine air at 19:00
@@ -42,38 +42,20 @@ const week = """
     set heater off for 1s
   """
 
-// Runs a command on the home that has to succeed, and returns its lines.
-fn lines_of(command: Str, input: Str = "") -> List<Text> {
-  result = run_command("home {command}", input: input)
-  expect result.exit_code == 0 and result.stderr == ""
-  result.stdout.lines().map(line => copy line)
-}
-
-fn submit(text: Str) -> List<Text> { lines_of("submit -", text) }
-
-fn with_home(scene: fn()) {
-  scenarios.run(main.main, autostart: false, () => {
-    expect lines_of("add heater=off fan=off lamp=off") == [
-      "day 1 00:00:00  heater is added, set to off",
-      "day 1 00:00:00  fan is added, set to off",
-      "day 1 00:00:00  lamp is added, set to off",
-    ]
-    scene()
-  })
-}
+const three_devices = Setup { devices: "heater=off fan=off lamp=off" }
 
 test "routines without waits start late, and the others still wait" with scenarios {
-  with_home(() => {
+  with_home(three_devices, () => {
     expect submit(evening) == [
       "day 1 00:00:00  air#1 is booked for day 1 19:00:00 to day 1 22:00:00",
       "day 1 00:00:00  warm#2 is booked for day 1 21:50:00 to day 1 22:01:01",
       "day 1 00:00:00  glow#3 is booked for day 1 19:30:00 to day 1 22:02:00",
     ]
-    expect run_command("home submit -", input: misplaced) == CommandResult {
-      exit_code: 1,
-      stderr: "routines: line 3: 'without waits' can only come at the end of the line\n",
-    }
-
+    expect_refusal(
+      "submit -",
+      "line 3: 'without waits' can only come at the end of the line",
+      misplaced,
+    )
     expect submit(edges) == [
       "day 1 00:00:00  late#4 is booked for day 1 22:01:01 to day 1 22:12:01",
       "day 1 00:00:00  snug#5 is booked for day 1 18:49:00 to day 1 19:00:00",
@@ -104,7 +86,7 @@ test "routines without waits start late, and the others still wait" with scenari
 
 test "so do the turns of a repeat, which are skipped if they then can't end in time"
     with scenarios {
-  with_home(() => {
+  with_home(three_devices, () => {
     _ = submit(evening)
     _ = submit(edges)
     _ = lines_of("run --until 23:00")
@@ -145,7 +127,7 @@ const awkward = """
   """
 
 test "a turn never falls back to waiting" with scenarios {
-  with_home(() => {
+  with_home(three_devices, () => {
     (ending, report) = each(
       ("", "dry#3 is booked for day 1 00:00:00 to day 1 02:05:00"),
       ("without waits", "dry is skipped for day 1 00:00:00, as it can't end by day 2 00:00:00"),
@@ -159,7 +141,7 @@ test "a turn never falls back to waiting" with scenarios {
 }
 
 test "a name that repeats again makes its own choice" with scenarios {
-  with_home(() => {
+  with_home(three_devices, () => {
     for ending in [" without waits", "", " without waits"] {
       _ = submit("routine dry every sat,sun at 7:00{ending}\nset heater on for 20m")
       expect lines_of("plan") == ["dry repeats every sat,sun at 07:00:00{ending}"]
@@ -170,7 +152,7 @@ test "a name that repeats again makes its own choice" with scenarios {
 
 test "whatever fails while they play, routines and turns still don't wait" with scenarios {
   set_time_limit(120s)
-  with_home(() => {
+  with_home(three_devices, () => {
     _ = submit("{evening}\n{week.replace("at 06:00", "at day 2 06:00")}")
     _ = simulate(() => run_command("home run --speed 100000 --until 'day 3 09:00'"))
     _ = lines_of("run --until 'day 3 09:00'")
@@ -187,7 +169,7 @@ test "whatever fails while they play, routines and turns still don't wait" with 
 
 test "routines that are submitted at once are placed one after the other" with scenarios {
   set_time_limit(120s)
-  with_home(() => {
+  with_home(three_devices, () => {
     scenarios.write_file("evening", evening)
     scenarios.write_file("week", week)
     other = each("home submit week", "home run --until 19:45")
