@@ -1,6 +1,7 @@
 #!/bin/sh
 # Kills the built program in the middle of its plan, and compares the resumed home with a twin.
 set -e
+. "$(dirname "$0")/helpers.sh"
 
 for home in home twin; do
   "$PROGRAM" $home add lamp=off plug=off tv=off
@@ -16,18 +17,9 @@ END
 done > /dev/null
 "$PROGRAM" twin run > /dev/null
 
-mkfifo output
-"$PROGRAM" home run --speed 60 > output &
-player=$!
-exec 3< output
-read -r first_line <&3
-kill -9 $player
-wait $player 2> /dev/null || [ $? = 137 ]
+play_and_kill 60
 [ "$first_line" = "day 1 00:01:00  movie#1 sets plug to popcorn" ]
 "$PROGRAM" home status | grep -q 'held by movie#1'
 
 "$PROGRAM" home run > /dev/null
-for view in status order history; do
-  "$PROGRAM" twin $view > expected
-  "$PROGRAM" home $view | diff expected -
-done
+expect_same_as_twin status order history

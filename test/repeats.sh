@@ -2,6 +2,7 @@
 # Plays ten daily repeats for the longest run that's allowed, kills the built program along the way,
 # and compares the resumed home with a twin.
 set -e
+. "$(dirname "$0")/helpers.sh"
 
 for r in $(seq 0 9); do
   echo "routine r$r every day at $((r + 7)):00"
@@ -16,18 +17,9 @@ done > /dev/null
 "$PROGRAM" twin run --until +366d > /dev/null
 
 # A second of this prints more than a pipe holds, so the run can't get ahead of the kill.
-mkfifo output
-"$PROGRAM" home run --speed $((100 * 86400)) > output &
-player=$!
-exec 3< output
-read -r first_line <&3
-kill -9 $player
-wait $player 2> /dev/null || [ $? = 137 ]
+play_and_kill $((100 * 86400))
 [ "$first_line" = "day 1 07:00:00  r0#1 sets d0 to on0" ]
 
 "$PROGRAM" home run --until 'day 367 00:00' > /dev/null
-for view in status plan order history; do
-  "$PROGRAM" twin $view > expected
-  "$PROGRAM" home $view | diff expected -
-done
-[ "$(grep -c ' is booked ' expected)" = 3670 ]
+expect_same_as_twin status plan order history
+[ "$("$PROGRAM" home history | grep -c ' is booked ')" = 3670 ]

@@ -3,6 +3,7 @@
 # repeat without waits. Kills the built program along the way, and then checks in the history that
 # each of their steps started just as the one before it ended.
 set -e
+. "$(dirname "$0")/helpers.sh"
 
 "$PROGRAM" home add $(seq -f 'd%g=off' 0 19) > /dev/null
 # Each step's setting is its length in seconds.
@@ -25,13 +26,7 @@ BEGIN {
 "$PROGRAM" home submit routines > /dev/null
 
 # A second of this prints more than a pipe holds, so the run can't get ahead of the kill.
-mkfifo output
-"$PROGRAM" home run --speed $((5 * 86400)) > output &
-player=$!
-exec 3< output
-read -r first_line <&3
-kill -9 $player
-wait $player 2> /dev/null || [ $? = 137 ]
+play_and_kill $((5 * 86400))
 "$PROGRAM" home order | grep -q 'tight.* waiting '
 
 "$PROGRAM" home run --until +366d > /dev/null
