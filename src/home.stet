@@ -44,8 +44,8 @@ pub type Happening =
   | stopped(name: Text)
   | cancelled(routine: Size)
 
-// Work that waits for its time.
-type Due = finish(routine: Size) | health(device: Size, health: Health) | step(routine: Size)
+// Something on the agenda, which waits there for its time.
+type Work = finish(routine: Size) | health(device: Size, health: Health) | step(routine: Size)
 
 // Within one moment, routines finish, then devices fail or come back, and then steps start.
 type Phase = finish | health | step
@@ -69,7 +69,7 @@ pub type Home {
   pub readonly progress: List<Progress> = [],
   pub readonly repeats: Map<Text, Repeating> = Map(),  // by name, oldest first
   device_numbers: Map<Text, Size> = Map(),
-  agenda: SortedMap<AgendaKey, Due> = SortedMap.new(),
+  agenda: SortedMap<AgendaKey, Work> = SortedMap.new(),
   health_changes: Size = 0,
 }
   claim @progress.size == @routines.size and @agenda.is_valid()
@@ -92,8 +92,8 @@ pub type Home {
   // The agenda has each running routine's next work, and no other work of a routine's.
   claim every number, progress in @progress {
     if progress is :running(count) {
-      (key, due) = next_work(@routines[number], number, count)
-      @agenda.get(key) == due
+      (key, work) = next_work(@routines[number], number, count)
+      @agenda.get(key) == work
     }
   }
   claim every entry in @agenda.entries() {
@@ -187,7 +187,10 @@ pub fn Home.apply(edit self, change: Change) -> List<Event> {
   }
 
   events.append(@carry_out_until(until))
-  if change is :advance(_) or @next_due() is not none { @move_clock(until) }
+
+  // If the plan has run out, `run_plan` leaves the clock at the last work that was done.
+  stops_early = change is :run_plan(_) and @next_due() is none
+  if not stops_early { @move_clock(until) }
   events
 }
 
@@ -248,8 +251,8 @@ fn Home.book(edit self, routine: Routine) -> Size {
   reserve_slots(edit @devices, number, routine.steps)
   @routines.push(routine)
   @progress.push(:running(0))
-  (key, due) = next_work(routine, number, 0)
-  _ = @agenda.put(key, due)
+  (key, work) = next_work(routine, number, 0)
+  _ = @agenda.put(key, work)
   number
 }
 
@@ -364,7 +367,7 @@ fn Home.cancel(edit self, routine: Size) {
 }
 
 // Returns what a routine does next, and when.
-fn next_work(routine: Routine, number: Size, steps_started: Size) -> (AgendaKey, Due) {
+fn next_work(routine: Routine, number: Size, steps_started: Size) -> (AgendaKey, Work) {
   if routine.steps.get(steps_started) is some(step) {
     ((step.start, Int(Phase.step), number), :step(number))
   } else {
@@ -426,8 +429,8 @@ fn Home.start_step(edit self, routine: Size) -> List<Happening> {
   @devices[device].start_next()
   @progress[routine] = :running(step + 1)
   _ = @agenda.pop_first()
-  (key, due) = next_work(@routines[routine], routine, step + 1)
-  _ = @agenda.put(key, due)
+  (key, work) = next_work(@routines[routine], routine, step + 1)
+  _ = @agenda.put(key, work)
   [:set(routine, step)]
 }
 
