@@ -53,14 +53,26 @@ type Phase = finish | health | step
 // Orders the agenda by time, then by Phase, and then by what was asked for first.
 type AgendaKey = (Size, Int, Int)
 
+pub type StepCount = Size where it > 0
+
 pub type Progress =
-  | running(steps_started: Size)
+  | waiting  // for its first step
+  | running(steps_started: StepCount)
   | done
   | undone(at: Size, cause: Size)
   | cancelled(at: Size)
 
 // An undone routine or a cancelled turn has no slots, and no place in the order.
 pub fn Progress.is_dropped(self) -> Bool { self is :undone(_, _) | :cancelled(_) }
+
+// Returns none once the routine has ended, in any way.
+fn Progress.steps_started(self) -> Size? {
+  match self {
+    :waiting => 0
+    :running(count) => count
+    :done | :undone(_, _) | :cancelled(_) => none
+  }
+}
 
 pub type Home {
   pub readonly now: Size = 0,
@@ -89,9 +101,10 @@ pub type Home {
       and every step in repeating.steps { step.device < @devices.size }
       and every turn in repeating.turns { turn < @routines.size }
   }
-  // The agenda has each running routine's next work, and no other work of a routine's.
+  // The agenda has the next work of each routine that hasn't ended, and no other work of a
+  // routine's.
   claim every number, progress in @progress {
-    if progress is :running(count) {
+    if progress.steps_started() is some(count) {
       (key, work) = next_work(@routines[number], number, count)
       @agenda.get(key) == work
     }
@@ -99,7 +112,7 @@ pub type Home {
   claim every entry in @agenda.entries() {
     entry.key.0 >= @now and match entry.value {
       :health(device, _) => entry.key.1 == Int(Phase.health) and device < @devices.size
-      :step(number) | :finish(number) => @progress.get(number) is some(:running(count))
+      :step(number) | :finish(number) => @progress.get(number)?.steps_started() is some(count)
         and next_work(@routines[number], number, count) == (entry.key, entry.value)
     }
   }
@@ -250,7 +263,7 @@ fn Home.book(edit self, routine: Routine) -> Size {
   number = @routines.size
   reserve_slots(edit @devices, number, routine.steps)
   @routines.push(routine)
-  @progress.push(:running(0))
+  @progress.push(:waiting)
   (key, work) = next_work(routine, number, 0)
   _ = @agenda.put(key, work)
   number
@@ -346,7 +359,7 @@ fn Home.stop_repeat(edit self, name: Str) -> List<Happening> {
   for at, turn in turns {
     invariant has_cancelled(turns[..at], old self, self)
 
-    if @progress[turn] is not :running(0) { continue }
+    if @progress[turn] is not :waiting { continue }
     @cancel(turn)
     happened.push(:cancelled(turn))
   }
@@ -356,7 +369,7 @@ fn Home.stop_repeat(edit self, name: Str) -> List<Happening> {
 
 // Frees the slots of a routine that hasn't started. It has set nothing, so nothing is restored.
 fn Home.cancel(edit self, routine: Size) {
-  proved require @progress.get(routine) is some(:running(0))
+  proved require @progress.get(routine) is some(:waiting)
   claim @progress == (old @progress).with_item_at(routine, :cancelled(@now))
   claim only_drops_queued(old self, self)
 
@@ -376,10 +389,9 @@ fn next_work(routine: Routine, number: Size, steps_started: Size) -> (AgendaKey,
 }
 
 fn Home.steps_started(self, routine: Size) -> Size {
-  proved require @progress.get(routine) is some(:running(_))
+  proved require @progress.get(routine) is some(:waiting | :running(_))
 
-  :running(count) = @progress[routine] else panic("the routine hasn't ended")
-  count
+  @progress[routine].steps_started() else panic("the routine hasn't ended")
 }
 
 // Does the first work on the agenda, and takes it off.
@@ -466,7 +478,7 @@ fn Home.repair(edit self, number: Size) -> List<Happening> {
 fn Home.abort(edit self, routine: Size, cause: Size) -> List<Happening> {
   // A routine is only undone for a device that's down, and that it has a step on at this moment.
   proved require cause < @devices.size and @devices[cause].is_down
-  proved require @progress.get(routine) is some(:running(_))
+  proved require @progress.get(routine) is some(:waiting | :running(_))
     and any step in @routines[routine].steps {
       step.device == cause and step.start <= @now < step.end
     }

@@ -185,6 +185,6 @@ test "whatever happens each day, a long past doesn't make it slower to replay" (
       }
     }
 
-    expect home.progress.all(progress => progress is not :running(_))
+    expect home.progress.all(progress => progress is not :waiting | :running(_))
   })
 }

@@ -14,7 +14,7 @@ pub proof fn steps_never_overlap(home: Home, one: Size, other: Size) {
 // Once the plan has run out, so has every queue, and each routine is done or dropped.
 pub proof fn queues_run_out(home: Home) {
   require home.next_due() is none
-  claim every progress in home.progress { progress is not :running(_) }
+  claim every progress in home.progress { progress is not :waiting | :running(_) }
   claim every device in home.devices { device.started == device.slots.size }
 }
 
@@ -59,6 +59,7 @@ spec fn keeps_time(routines: [Routine], progress: [Progress], now: Int) -> Bool 
         if has_started(progress[number], i) { step.start <= now } else { now <= step.start }
       }
         and match progress[number] {
+          :waiting => now <= routine.end()
           :running(count) => count <= routine.steps.size and now <= routine.end()
           else => routine.end() <= now
         }
@@ -206,7 +207,7 @@ spec fn cancels_just(turns: [Size], before: [Progress], after: [Progress]) -> Bo
   before.size <= after.size and every number, progress in after {
     (progress is :cancelled(_))
       == (before.get(number) is some(:cancelled(_))
-        or (before.get(number) is some(:running(0)) and turns.has(number)))
+        or (before.get(number) is some(:waiting) and turns.has(number)))
   }
 }
 
@@ -215,7 +216,7 @@ spec fn has_cancelled(turns: [Size], before: Home, after: Home) -> Bool {
     and after.progress.size == before.progress.size
     and every number, was in before.progress {
       after.progress[number]
-        == if was is :running(0) and turns.has(number) { :cancelled(before.now) } else { was }
+        == if was is :waiting and turns.has(number) { :cancelled(before.now) } else { was }
     }
 }
 

@@ -107,7 +107,7 @@ fn order_row(home: Home, place: Str, number: Size) -> List<Text> {
   routine = home.routines[number]
   booked = span(routine.start(), routine.end())
   (state, detail) = match home.progress[number] {
-    :running(0) => ("waiting", booked)
+    :waiting => ("waiting", booked)
     :running(_) => ("running", booked)
     :done => ("done", booked)
     :undone(at, cause) => ("undone", "{times.format(at)}, as {home.devices[cause].name} was down")
