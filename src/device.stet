@@ -4,8 +4,8 @@
 // takes the setting when the slot starts, and keeps it after the slot ends.
 pub data Slot { routine: Size, setting: Text, start: Size, end: Size } where start < end
 
-// The first `started` slots are the stored versions, and the rest are the queue. An undone routine
-// has no slots, so its settings can never be restored.
+// The first `started` slots are the stored versions, and the rest are the queue. A routine that was
+// undone or cancelled has no slots, so its settings can never be restored.
 pub type Device {
   pub readonly name: Text,
   pub readonly initial: Text,
@@ -89,8 +89,9 @@ pub fn Device.start_next(edit self) {
 }
 
 // Drops the routine's versions and queued slots, and goes back to the latest version that's left.
-// They all lie between `start` and `end`, so the rest of the device's past isn't looked at.
-pub fn Device.undo(edit self, routine: Size, start: Size, end: Size) {
+// That undoes a routine that has set the device. For any other, such as a cancelled turn, it only
+// frees the slots. They all lie between `start` and `end`, so the rest of the past isn't looked at.
+pub fn Device.drop_routine(edit self, routine: Size, start: Size, end: Size) {
   proved require every slot in @slots {
     if slot.routine == routine { start <= slot.start < end }
   }

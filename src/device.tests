@@ -34,15 +34,15 @@ test "a routine holds a device until its slot ends" {
 
 test "undoing the latest routine restores the version before it" {
   var lamp = shared_lamp()
-  lamp.undo(1, 10, 15)
+  lamp.drop_routine(1, 10, 15)
   expect lamp.setting == "set by 0"
 }
 
 test "an earlier routine's undo changes nothing, and its version is never restored" {
   var lamp = shared_lamp()
-  lamp.undo(0, 0, 5)
+  lamp.drop_routine(0, 0, 5)
   expect lamp.setting == "set by 1"
-  lamp.undo(1, 10, 15)
+  lamp.drop_routine(1, 10, 15)
   expect lamp.setting == "off"
   expect lamp.queue() == [slot(2, 20, 25)]
 }
@@ -50,7 +50,7 @@ test "an earlier routine's undo changes nothing, and its version is never restor
 test "a device that is down is restored when it's repaired" {
   var lamp = shared_lamp()
   lamp.break_down()
-  lamp.undo(1, 10, 15)
+  lamp.drop_routine(1, 10, 15)
   expect lamp.setting == "set by 1"
   lamp.repair()
   expect lamp.setting == "set by 0"

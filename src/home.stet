@@ -376,7 +376,7 @@ fn Home.cancel(edit self, routine: Size) {
   (key, _) = next_work(@routines[routine], routine, 0)
   _ = @agenda.remove(key)
   @progress[routine] = :cancelled(@now)
-  _ = undo_on_devices(edit @devices, routine, @routines[routine].steps)
+  drop_from_devices(edit @devices, routine, @routines[routine].steps)
 }
 
 // Returns what a routine does next, and when.
@@ -489,19 +489,42 @@ fn Home.abort(edit self, routine: Size, cause: Size) -> List<Happening> {
   // None of its devices keeps a version or a queued slot of the routine's.
   claim every step in (old @routines)[routine].steps { is_rid_of(@devices[step.device], routine) }
 
-  (key, _) = next_work(@routines[routine], routine, @steps_started(routine))
+  started = @steps_started(routine)
+  (key, _) = next_work(@routines[routine], routine, started)
   _ = @agenda.remove(key)
   @progress[routine] = :undone(@now, cause)
 
-  [:undone(routine, cause)] + undo_on_devices(edit @devices, routine, @routines[routine].steps)
+  // Only the devices that the routine had set are reported on, in the order that it first set them.
+  last_to_set = last_setters(@devices, @routines[routine].steps[..started])
+  drop_from_devices(edit @devices, routine, @routines[routine].steps)
+  var happened: List<Happening> = [:undone(routine, cause)]
+  for device, last in last_to_set { happened.push(@undo_outcome(device, routine, last)) }
+  happened
 }
 
-// Undoes the routine on each device that its steps use.
-fn undo_on_devices(
-  edit devices: List<Device>,
-  routine: Size,
-  steps: [TimedStep],
-) -> List<Happening> {
+// For each device that these steps have set, the routine whose version is the latest.
+fn last_setters(devices: [Device], started: [TimedStep]) -> Map<Size, Size> {
+  Map.of(started, step => {
+    latest = devices[step.device].versions().last() else panic("a step has set the device")
+    (step.device, latest.routine)
+  })
+}
+
+// Says what became of a device that `undone` had set, given who had set it last before the undo.
+fn Home.undo_outcome(self, device: Size, undone: Size, last_to_set: Size) -> Happening {
+  claim result is not :set(_, _)
+
+  if last_to_set != undone {
+    :kept(device, last_to_set)
+  } else if @devices[device].is_down {
+    :restore_put_off(device)
+  } else {
+    :restored(device, @devices[device].setting)
+  }
+}
+
+// Takes an undone routine or a cancelled turn off each device that its steps use.
+fn drop_from_devices(edit devices: List<Device>, routine: Size, steps: [TimedStep]) {
   proved require runs_in_sequence(steps)
   proved require every number, device in devices {
     every slot in device.slots {
@@ -514,7 +537,6 @@ fn undo_on_devices(
   claim keeps_later_settings(old devices, devices, routine)
   claim keeps_first_settings(old devices, devices)
   claim every number, was in old devices { devices[number].is_down == was.is_down }
-  claim every what in result { what is not :set(_, _) }
   claim every number, was in old devices {
     if any step in steps { step.device == number } {
       drops(was, devices[number], routine)
@@ -523,7 +545,6 @@ fn undo_on_devices(
     }
   }
 
-  var happened = List<Happening>()
   used = Set.of(steps.map(step => step.device))
   for number in used {
     invariant keeps_later_settings(old devices, devices, routine)
@@ -535,23 +556,8 @@ fn undo_on_devices(
       }
     }
 
-    edit device = devices[number]
     first = steps.first_where(step => step.device == number) else panic("a step uses the device")
     last = steps.last_where(step => step.device == number) else panic("a step uses the device")
-    versions_before = device.started
-    last_to_set = device.versions().last()?.routine
-    device.undo(routine, first.start, last.end)
-    if device.started == versions_before { continue }
-    happened.push(
-      if last_to_set is some(later) and later != routine {
-        :kept(number, later)
-      } else if device.is_down {
-        :restore_put_off(number)
-      } else {
-        :restored(number, device.setting)
-      }
-    )
+    devices[number].drop_routine(routine, first.start, last.end)
   }
-
-  happened
 }
