@@ -3,7 +3,7 @@ import ./home { Change, Health, Home, fits_in, suits }
 import ./order { devices_agree }
 import ./planner
 import ./refusal { Refusal }
-import ./repeat { Repeating }
+import ./repeat { Repeat, Repeating }
 import ./routine { Request, TimedStep }
 import ./routine_file { is_word }
 import ./store { Transaction }
@@ -106,13 +106,8 @@ fn book_or_skip(home: Home, name: Str) -> Change {
 
   repeating = home.repeats[name]
   not_before = Size.of(repeating.due) else return :skip_turn(name)
-  request = Request {
-    name,
-    not_before,
-    steps: repeating.steps,
-    without_waits: repeating.without_waits,
-  }
-
+  Repeat { steps, without_waits, .. } = repeating.repeat
+  request = Request { name, not_before, steps, without_waits }
   turn = planner.fit(request, home.devices, home.routines) catch _ { return :skip_turn(name) }
   if turn.end() <= repeating.deadline() { :book_turn(turn) } else { :skip_turn(name) }
 }
@@ -120,13 +115,14 @@ fn book_or_skip(home: Home, name: Str) -> Change {
 // The steps are the repeat's own, only wait if it lets them, and lie between its next turn's due
 // time and the one after.
 spec fn is_turn_of(repeating: Repeating, steps: [TimedStep]) -> Bool {
-  steps.size == repeating.steps.size and every i, timed in steps {
-    timed.device == repeating.steps[i].device
-      and timed.setting == repeating.steps[i].setting
-      and timed.end - timed.start == repeating.steps[i].duration
+  repeat = repeating.repeat
+  steps.size == repeat.steps.size and every i, timed in steps {
+    timed.device == repeat.steps[i].device
+      and timed.setting == repeat.steps[i].setting
+      and timed.end - timed.start == repeat.steps[i].duration
       and timed.start >= (if i == 0 { repeating.due } else { steps[i - 1].end })
-      and (if repeating.without_waits and i > 0 { timed.start == steps[i - 1].end })
-      and every at in repeating.due + 1..timed.end { not repeating.timetable.is_due(at) }
+      and (if repeat.without_waits and i > 0 { timed.start == steps[i - 1].end })
+      and every at in repeating.due + 1..timed.end { not repeat.timetable.is_due(at) }
   }
 }
 

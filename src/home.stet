@@ -98,7 +98,7 @@ pub type Home {
   // The clock never passes a turn that hasn't been booked or skipped.
   claim every _, repeating in @repeats {
     repeating.due >= @now
-      and every step in repeating.steps { step.device < @devices.size }
+      and every step in repeating.repeat.steps { step.device < @devices.size }
       and every turn in repeating.turns { turn < @routines.size }
   }
   // The agenda has the next work of each routine that hasn't ended, and no other work of a
@@ -310,9 +310,8 @@ fn Home.start_repeat(edit self, repeat: Repeat) -> Happening {
     reject("a repeat has its own name, and uses real devices")
   }
 
-  Repeat { name, timetable, steps, without_waits } = repeat
-  @repeats[name] = Repeating { timetable, steps, without_waits, due: timetable.first_from(@now) }
-  :repeats(name, timetable, without_waits)
+  @repeats[repeat.name] = Repeating { repeat, due: repeat.timetable.first_from(@now) }
+  :repeats(repeat.name, repeat.timetable, repeat.without_waits)
 }
 
 fn Home.book_turn(edit self, routine: Routine) -> Size {

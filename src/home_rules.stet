@@ -161,9 +161,7 @@ spec fn takes_turns_in_order(before: Home, after: Map<Text, Repeating>, change: 
     match change {
       :start_repeat(repeat) if repeat.name == name => after.get(name) is some(started)
         and not before.repeats.has(name)
-        and started.timetable == repeat.timetable
-        and started.steps == repeat.steps
-        and started.without_waits == repeat.without_waits
+        and started.repeat == repeat
         and started.turns.size == 0
         and repeat.timetable.is_first_from(before.now, started.due)
       :book_turn(turn) if turn.name == name => before.repeats.get(name) is some(was)
@@ -183,10 +181,8 @@ spec fn takes_turns_in_order(before: Home, after: Map<Text, Repeating>, change: 
 
 spec fn takes_one_turn(before: Repeating, after: Repeating, now: Int) -> Bool {
   before.due <= now + 86_400
-    and before.timetable.is_first_from(before.due + 1, after.due)
-    and after.timetable == before.timetable
-    and after.steps == before.steps
-    and after.without_waits == before.without_waits
+    and before.repeat.timetable.is_first_from(before.due + 1, after.due)
+    and after.repeat == before.repeat
 }
 
 // No turn that's due within 24 hours is still to be booked or skipped.

@@ -79,7 +79,8 @@ pub fn plan(home: Home) -> Text {
 
   text.add(events(home, home.planned_health()))
   for name, repeating in home.repeats {
-    text.add("{describe_repeat(name, repeating.timetable, repeating.without_waits)}\n")
+    repeat = repeating.repeat
+    text.add("{describe_repeat(name, repeat.timetable, repeat.without_waits)}\n")
   }
 
   text
