@@ -165,10 +165,7 @@ fn lay_out(edit queues: List<List<Slot>>, routine: Size, steps: [TimedStep]) {
     queue == (old queues)[device] + slots_of(device, routine, steps)
   }
 
-  for step in steps {
-    slot = Slot { routine, setting: step.setting, start: step.start, end: step.end }
-    queues[step.device].push(slot)
-  }
+  for step in steps { queues[step.device].push(step.slot(routine)) }
 }
 
 fn lists_each_once(home: Home, order: [Size]) -> Bool {
@@ -266,6 +263,7 @@ spec fn slots_in_order(device: Int, routines: [Routine], order: [Size]) -> [Slot
     + slots_of(device, last, steps_of(routines, last))
 }
 
+// This spells a slot out, so that it doesn't share a slip in `TimedStep.slot` with the code.
 spec fn slots_of(device: Int, routine: Size, steps: [TimedStep]) -> [Slot] {
   step = steps.last() else return []
   earlier = slots_of(device, routine, steps[..steps.size - 1])

@@ -1,4 +1,3 @@
-import ./device { Slot }
 import ./routine { Seconds, Step }
 
 const lamp = 0
@@ -21,8 +20,7 @@ fn Schedule.book(
   steps = wanted.map(((device, duration)) => Step { device, setting: "on", duration })
   fitted = fit(Request { name: "test", not_before, steps, without_waits }, @devices, @booked)
   for step in fitted.steps {
-    slot = Slot { routine: @booked.size, setting: "on", start: step.start, end: step.end }
-    expect @devices[step.device].reserve(slot)
+    expect @devices[step.device].reserve(step.slot(@booked.size))
   }
 
   @booked.push(fitted)
