@@ -53,14 +53,14 @@ pub fn submit(edit transaction: Transaction, text: Str) {
         }
 
         transaction.apply(:start_repeat(repeat))
-        take_turns(edit transaction, now)
+        book_turns_until(edit transaction, now)
       }
     }
   }
 }
 
 // Books or skips each turn whose booking time comes by `until`, with the clock at that time.
-fn take_turns(edit transaction: Transaction, until: Size) {
+fn book_turns_until(edit transaction: Transaction, until: Size) {
   proved require until >= transaction.home.now
   claim if devices_agree(old transaction.home) { devices_agree(transaction.home) }
   claim old transaction.home.now <= transaction.home.now <= until
@@ -143,37 +143,37 @@ pub fn set_health(edit transaction: Transaction, name: Str, health: Health, at: 
   transaction.apply(:set_health(device_named(transaction.home, name), health, time))
 }
 
-// Reads the time at which a run has to stop. Without one, it stops when the plan runs out.
-pub fn stop_time(home: Home, until: Text?) -> Size? { times.parse(try until, home.now) }
+// Reads the time at which a run has to end. Without one, it ends when the plan runs out.
+pub fn parse_until(home: Home, until: Text?) -> Size? { times.parse(try until, home.now) }
 
-// While anything repeats the plan never runs out, so a run's stop or its speed has to bound it.
-pub fn require_bound(home: Home, stop: Size?, max_seconds: Size) {
+// While anything repeats the plan never runs out, so a run's end or its speed has to bound it.
+pub fn require_bound(home: Home, end: Size?, max_seconds: Size) {
   limit = max_days_at_once * times.seconds_per_day
   if home.repeats.is_empty() or max_seconds <= limit { return }
-  if stop is some(time) and time - home.now <= limit { return }
+  if end is some(time) and time - home.now <= limit { return }
   fail Refusal(
     "while routines repeat, run needs --until at most {max_days_at_once} days ahead, or --speed at most {limit}"
   )
 }
 
-// Moves the clock toward a run's stop, by at most `max_seconds`.
-pub fn run(edit transaction: Transaction, stop: Size?, max_seconds: Size = times.end_of_clock) {
+// Moves the clock toward a run's end, by at most `max_seconds`.
+pub fn run(edit transaction: Transaction, end: Size?, max_seconds: Size = times.end_of_clock) {
   claim if succeeds { transaction.home.is_booked_up() }
 
-  require_bound(transaction.home, stop, max_seconds)
+  require_bound(transaction.home, end, max_seconds)
   now = transaction.home.now
-  until: Size = match stop {
+  until: Size = match end {
     some(time) if time < now => now  // Another run has taken the clock past it.
     some(time) => min(now + max_seconds, time)
     none => min(now + max_seconds, times.end_of_clock)
   }
 
-  take_turns(edit transaction, until)
-  may_run_out = stop is none and transaction.home.repeats.is_empty()
+  book_turns_until(edit transaction, until)
+  may_run_out = end is none and transaction.home.repeats.is_empty()
   transaction.apply(if may_run_out { :run_plan(until) } else { :advance(until) })
 }
 
-pub fn has_reached(home: Home, stop: Size?) -> Bool {
-  if stop is some(time) { return home.now >= time }
+pub fn has_reached(home: Home, end: Size?) -> Bool {
+  if end is some(time) { return home.now >= time }
   home.next_due() is none and (home.repeats.is_empty() or home.now == times.end_of_clock)
 }

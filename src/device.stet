@@ -15,11 +15,11 @@ pub type Device {
   pub readonly started: Size = 0,
 } where started <= slots.size
   // No two routines hold the device at the same moment.
-  claim take_turns(@slots)
+  claim never_overlap(@slots)
   // A working device shows its latest version.
   claim @is_down or @setting == last_setting(@initial, @slots[..@started])
 
-pub spec fn take_turns(slots: [Slot]) -> Bool {
+pub spec fn never_overlap(slots: [Slot]) -> Bool {
   every later in 0..slots.size {
     every earlier in 0..later { slots[earlier].end <= slots[later].start }
   }

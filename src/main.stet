@@ -36,8 +36,8 @@ type Command =
   | submit(file: cli.FileOrDash)  // fit the routines in a file into the plan
   | stop(name: Text)  // stop a routine repeating, and cancel its turns that haven't started
   | run(Run)  // carry out the plan, from wherever it had got to
-  | break_down(device: Text, When)  // make a device fail
-  | repair(device: Text, When)  // make a device work again
+  | break_down(device: Text, HealthOptions)  // make a device fail
+  | repair(device: Text, HealthOptions)  // make a device work again
   | status  // show the clock and each device's setting
   | plan  // show each device's queue, and what repeats
   | order  // show the order that all the devices agree on
@@ -51,13 +51,13 @@ data Run {
   speed: Seconds?,  // play N simulated seconds each second, and not all at once
 }
 
-data When {
+data HealthOptions {
   at: Text?,  // do it when the clock gets to this time, and not at once
 }
 
 Options is cli.Cli { home as "HOME", command as "COMMAND" }
 Command is cli.Cli { break_down as "fail" }
-When is cli.Cli { at as "--at TIME" }
+HealthOptions is cli.Cli { at as "--at TIME" }
 Run is cli.Cli { until as "--until TIME", speed as "--speed N" }
 
 const no_home = "there's no home in that folder yet: start with 'add'"
@@ -89,8 +89,8 @@ fn show(path: Path, view: fn(Home) -> Text fails Refusal) {
   print(view(open(open_folder(path), _ => {}).home))
 }
 
-// Commits the work, and only then prints what happened.
-fn commit(edit store: Store, folder: io.Folder, work: fn(edit Transaction) fails Refusal) {
+// Nothing is printed until the work is on disk.
+fn save_and_print(edit store: Store, folder: io.Folder, work: fn(edit Transaction) fails Refusal) {
   events = store.transact(folder, work)
   print(report.events(store.home, events))
 }
@@ -98,19 +98,19 @@ fn commit(edit store: Store, folder: io.Folder, work: fn(edit Transaction) fails
 fn change(path: Path, work: fn(edit Transaction) fails Refusal) {
   folder = open_folder(path)
   var store = open(folder, _ => {})
-  commit(edit store, folder, work)
+  save_and_print(edit store, folder, work)
 }
 
 fn add_devices(path: Path, devices: [Text]) {
   io.make_folders(path)
   var store = Store()
-  commit(edit store, open_folder(path), (edit transaction) => {
+  save_and_print(edit store, open_folder(path), (edit transaction) => {
     for device in devices { commands.add_device(edit transaction, device) }
   })
 }
 
-fn set_health(path: Path, device: Str, health: Health, when: When) {
-  change(path, (edit transaction) => commands.set_health(edit transaction, device, health, when.at))
+fn set_health(path: Path, device: Str, health: Health, at: Text?) {
+  change(path, (edit transaction) => commands.set_health(edit transaction, device, health, at))
 }
 
 // However slow a save is, the lock is then left free for this long, so that others get a turn.
@@ -121,12 +121,16 @@ const min_rest = 100ms
 fn play(path: Path, until: Text?, speed: Seconds) {
   folder = open_folder(path)
   var store = open(folder, _ => {})
-  stop = commands.stop_time(store.home, until)
-  commands.require_bound(store.home, stop, speed)
+  end = commands.parse_until(store.home, until)
+  commands.require_bound(store.home, end, speed)
   var tick = Clock.monotonic() + 1s
-  while not commands.has_reached(store.home, stop)
+  while not commands.has_reached(store.home, end)
       and tasks.sleep(tick - Clock.monotonic()) is :woke {
-    commit(edit store, folder, (edit transaction) => commands.run(edit transaction, stop, speed))
+    save_and_print(
+      edit store,
+      folder,
+      (edit transaction) => commands.run(edit transaction, end, speed),
+    )
     tick = max(tick + 1s, Clock.monotonic() + min_rest)
   }
 }
@@ -142,10 +146,10 @@ fn carry_out(path: Path, command: Command) {
     :stop(name) => change(path, (edit transaction) => commands.stop_repeat(edit transaction, name))
     :run(run) if run.speed is some(speed) => play(path, run.until, speed)
     :run(run) => change(path, (edit transaction) => {
-      commands.run(edit transaction, commands.stop_time(transaction.home, run.until))
+      commands.run(edit transaction, commands.parse_until(transaction.home, run.until))
     })
-    :break_down(device, when) => set_health(path, device, :down, when)
-    :repair(device, when) => set_health(path, device, :up, when)
+    :break_down(device, options) => set_health(path, device, :down, options.at)
+    :repair(device, options) => set_health(path, device, :up, options.at)
     :status => show(path, report.status)
     :plan => show(path, report.plan)
     :order => show(path, report.order)

@@ -2,7 +2,7 @@
 part proofs/agreement, proofs/order, proofs/sorting
 
 import sorted { SortedMap }
-import ./device { Device, Slot, take_turns }
+import ./device { Device, Slot, never_overlap }
 import ./home {
   Change, Home, fits_in, follows_from, goes_between, is_live, is_marked, queues_run_out,
 }

@@ -133,7 +133,7 @@ test "a turn may end just as the next is due, but no later" with scenarios {
 
 const weekly = "routine bins every sun at 20:00\nset lamp red for 1h\n"
 
-test "while anything repeats, a run's stop or its speed has to be within 366 days" with scenarios {
+test "while anything repeats, a run's end or its speed has to be within 366 days" with scenarios {
   with_home(lamp_and_plug, () => {
     _ = submit(weekly)
     for options in ["--until +366d1s", "--speed 31622401", "--until +366d1s --speed 31622401"] {

@@ -188,7 +188,7 @@ proof fn lays_out_steps(device: Int, routine: Size, steps: [TimedStep]) {
       == (slot.routine == routine and is_step(slot, device, steps))
   }
 
-  claim take_turns(slots_of(device, routine, steps))
+  claim never_overlap(slots_of(device, routine, steps))
 
   if steps.size > 0 { lays_out_steps(device, routine, steps[..steps.size - 1]) }
 }
@@ -201,7 +201,7 @@ proof fn lays_out_order(device: Int, routines: [Routine], order: [Size]) {
       == (order.has(slot.routine) and is_step(slot, device, steps_of(routines, slot.routine)))
   }
 
-  claim take_turns(slots_in_order(device, routines, order))
+  claim never_overlap(slots_in_order(device, routines, order))
 
   if order.last() is some(last) {
     lays_out_order(device, routines, order[..order.size - 1])
@@ -210,7 +210,7 @@ proof fn lays_out_order(device: Int, routines: [Routine], order: [Size]) {
 }
 
 proof fn same_slots(a: [Slot], b: [Slot]) {
-  require take_turns(a) and take_turns(b)
+  require never_overlap(a) and never_overlap(b)
   require every slot in a { b.has(slot) }
   require every slot in b { a.has(slot) }
   claim a == b
