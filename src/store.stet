@@ -106,10 +106,8 @@ pub fn Store.transact<E>(
   folder: io.Folder,
   work: fn(edit Transaction) fails E,
 ) -> List<Event> {
-  // Nothing is saved unless the devices have just been found to agree on an order.
-  claim before journal.append(_, _, _) { last order.serial_order returned some(_) } except [work]
-
-  // The home that was checked is the one that the new records replay to, from the latest home.
+  // Nothing is saved unless the devices have just been found to agree on an order. The home that
+  // was checked is the one that the new records replay to, from the latest home.
   claim before journal.append(_, end, records) {
     last Store.take_latest returned latest
       and last order.serial_order(checked) returned some(_)
