@@ -496,9 +496,7 @@ fn Home.abort(edit self, routine: Size, cause: Size) -> List<Happening> {
   // Only the devices that the routine had set are reported on, in the order that it first set them.
   last_to_set = last_setters(@devices, @routines[routine].steps[..started])
   drop_from_devices(edit @devices, routine, @routines[routine].steps)
-  var happened: List<Happening> = [:undone(routine, cause)]
-  for device, last in last_to_set { happened.push(@undo_outcome(device, routine, last)) }
-  happened
+  [:undone(routine, cause)] + undo_report(@devices, routine, last_to_set)
 }
 
 // For each device that these steps have set, the routine whose version is the latest.
@@ -509,17 +507,24 @@ fn last_setters(devices: [Device], started: [TimedStep]) -> Map<Size, Size> {
   })
 }
 
-// Says what became of a device that `undone` had set, given who had set it last before the undo.
-fn Home.undo_outcome(self, device: Size, undone: Size, last_to_set: Size) -> Happening {
-  claim result is not :set(_, _)
+// Says what became of each device that `undone` had set, given who had set it last before the undo.
+fn undo_report(devices: [Device], undone: Size, last_to_set: Map<Size, Size>) -> List<Happening> {
+  claim every what in result { what is not :set(_, _) }
 
-  if last_to_set != undone {
-    :kept(device, last_to_set)
-  } else if @devices[device].is_down {
-    :restore_put_off(device)
-  } else {
-    :restored(device, @devices[device].setting)
+  var happened = List<Happening>()
+  for device, last in last_to_set {
+    happened.push(
+      if last != undone {
+        :kept(device, last)
+      } else if devices[device].is_down {
+        :restore_put_off(device)
+      } else {
+        :restored(device, devices[device].setting)
+      }
+    )
   }
+
+  happened
 }
 
 // Takes an undone routine or a cancelled turn off each device that its steps use.
