@@ -1,15 +1,27 @@
 # routines
 
-A durable engine for household routines that overlap. It treats each routine as a transaction, fits
-its steps into the gaps in each simulated device's queue, undoes it if a device fails, and goes on
-with its plan after a kill.
+This program runs timed household routines, such as bedtime, laundry and a movie, that want the same
+simulated lights and plugs. You list each routine's settings and how long each step takes, and it
+fits the steps into the gaps in each device's queue. If a device fails, it undoes the routine that
+needed it. It keeps the home in files, so it goes on with its plan after a kill.
 
 ## Try it
 
-`stet build` writes the program to tmp/main. Its first argument is the folder that keeps the home.
+Build the program, add four devices, and book the three routines in examples/evening.routines. The
+first argument is the folder that keeps the home, and this example needs one that doesn't exist yet.
 
+    stet build
     tmp/main tmp/home add lamp=bright hall=off plug=off tv=off
     tmp/main tmp/home submit examples/evening.routines
+
+`submit` prints the times that each routine was given:
+
+    day 1 00:00:00  laundry#1 is booked for day 1 20:00:00 to day 1 20:50:01
+    day 1 00:00:00  bedtime#2 is booked for day 1 22:00:00 to day 1 22:10:03
+    day 1 00:00:00  movie#3 is booked for day 1 20:15:00 to day 1 21:50:00
+
+Now tell the hall light to fail during the laundry, and run the plan until nine o'clock.
+
     tmp/main tmp/home fail hall --at 20:47
     tmp/main tmp/home run --until 21:00
 
@@ -25,12 +37,18 @@ The laundry is undone, but the plug keeps the movie's later setting:
     day 1 20:47:00    hall will be restored once it's repaired
     day 1 20:50:00  movie#3 sets tv to on
 
-Now watch the rest at ten minutes a second. You can kill that run and start it again, or give other
-commands from a second terminal while it plays.
+Repair the light, and watch the rest at ten minutes a second. You can kill that run and start it
+again, or give other commands from a second terminal while it plays.
 
     tmp/main tmp/home repair hall
     tmp/main tmp/home run --speed 600
     tmp/main tmp/home order
+
+`order` prints the one order that all the devices agreed on:
+
+    1  movie#3    done    day 1 20:15:00 to day 1 21:50:00
+    2  bedtime#2  done    day 1 22:00:00 to day 1 22:10:03
+    -  laundry#1  undone  day 1 20:47:00, as hall was down
 
 ## Commands
 
@@ -59,11 +77,11 @@ setting stays after the step ends. Names and settings are single words, and `at 
 A length, in a step or after the `+` in a time, has to come to whole seconds, as `1.5m`, `0.5h` and
 `1000ms` do. Any unit below `ms` is refused, and so is any number with over three decimals.
 
-A line ends at a line feed, a lone carriage return, or a carriage return and then a line feed. A
-file may mix them, and the line numbers in refusals count all three.
+A line ends at a line feed, a lone carriage return, or a carriage return and then a line feed, and
+at no other character. A file may mix them, and the line numbers in refusals count all three.
 
 The clock is simulated, and starts at midnight on day 1. A TIME is `+10m`, `day 2 07:00`, or `22:30`
-for the next time that the clock shows it.
+for the next time that the clock shows it, which may be now.
 
 The exit code is 1 for a refused request, 2 for a wrong command line, 3 for a file error, 4 for a
 damaged home, and 5 if only the output was lost, or 141 if its pipe was closed. After a 3 or a kill,
@@ -96,9 +114,9 @@ until it's killed or nothing is left, and heeds repeats that are submitted or st
 
 ## Waiting, or starting late
 
-A routine starts as soon as it can, and then waits between its steps whenever its next device is
-taken. That suits lights, but it can leave a heater on for hours. To have it start late instead, end
-its line with `without waits`:
+A routine starts as soon as it can, and then waits between its steps until it may have its next
+device. That suits lights, but it can leave a heater on for hours. To have it start late instead,
+end its line with `without waits`:
 
     routine warm at 19:30 without waits
       set heater on for 10m
@@ -118,6 +136,22 @@ else on the line, they refuse the file. In a repeat they apply to each turn, and
 and `history` show them. A turn that can't then end by the time the next is due is skipped, even if
 it could have by waiting.
 
+## Limits
+
+- To keep one order, a routine may wait for a device that's idle. Say that a film turns the heater
+  off at 19:00 and the fan off at 22:00. A routine that uses the heater after the film has to use
+  the fan after it too, so it waits until 22:00 though the fan is free. Booked times never move, so
+  it still waits if the routine ahead is later undone or cancelled.
+- A TIME such as `20:30` means now if the clock shows it, so `run --until 20:30` then does nothing.
+  To run for a whole day, use `--until +24h`.
+- A one-off routine or a `fail --at` can't be withdrawn, and a plain `run` goes all the way to it.
+  So a mistyped `day 200` takes the clock there for good.
+- Names are compared exactly, so two Unicode spellings of `café` are two devices that look alike.
+- Long runs grow slow with many or long repeats, and each year is slower than the last. With ten
+  daily repeats of three steps each, the first year takes 0.2 s to run, and the tenth takes 6 s.
+  With 40 steps each, they take 5 s and 98 s. With 288 daily repeats on one device, the first year
+  takes about a minute, and the second takes three.
+
 ## Storage
 
 A home is two files. `journal` has every change, and `commit` has the length and checksum of the
@@ -125,10 +159,9 @@ part that counts. Each command replays the journal, which is never trimmed. With
 for ten years it's 4 MB, and a command takes about 0.15 s. Booking a routine may look at every other
 one, so a single file of 10,000 takes 3 s, and those ten years in one file take 36 s.
 
-A turn is saved with its times, so ten years of ten daily repeats open as fast as that. Booking one
-costs the same too, so the first of those years takes 0.2 s to run, and the tenth takes 6 s. A
-release from before repeats takes a home that has had one for damaged, and leaves it as it is. So
-does one from before `without waits`, once this release has saved any repeat in the home.
+A turn is saved with its times, so ten years of ten daily repeats, of three steps each, open as fast
+as that. A release from before repeats takes a home that has had one for damaged, and leaves it as
+it is. So does one from before `without waits`, once this release has saved any repeat in the home.
 
 Booking or undoing a routine also moves the queue behind it, at every replay. So if all ten years
 are booked in advance, and out of order or with many undone, each command takes 2 to 8 s. A run with
@@ -174,84 +207,46 @@ Some meddling can't be noticed:
   after it, the save may still write over that, or confirm its change. Any damage that's left is
   found by the next save or command.
 
-## What's proved, checked and tested
+## What's proved, and what's only tested
 
-Proved, of every home:
-- No two routines hold one device at the same moment. A device is booked for just the steps that use
-  it, apart from those of undone or cancelled routines.
-- Each step starts at its booked time, unless its routine was undone or cancelled first. Booked
-  times never move. Once the plan has run out, each routine is done, undone or cancelled.
-- Until a device is told to fail, no routine is undone. An undo only begins for a device that is
-  down while the routine has a step on it. No routine goes on holding a device that is down.
-- Undoing a routine never changes a device whose latest version is another routine's. No device
-  keeps a version or a slot of an undone routine, and a working device always shows the latest
-  version that's left, or else the setting that it was added with.
+The program makes three promises, and all three are proved:
 
-Proved, of the planner and the order:
-- The planner keeps a routine's steps, with their order and lengths, and starts none early.
-- The times that it picks fit: each step is in a gap, and the same routines are ahead on every
-  device. No other times that fit would start any step sooner.
-- For a routine without waits, each step starts just as the one before it ends, and the planner
-  picks the earliest start at which they fit that way.
-- The planner always ends, never panics, and only refuses a routine that can't fit before the end of
-  the clock.
-- The devices of a new home agree on which routine comes first, and no command makes them disagree.
-  The home accepts every change that a command makes, including each booking from the planner.
-- If the devices agree, an order is found. Every device follows it, and it has each routine once
-  unless it was undone or cancelled. When the plan has run out, a working device shows what running
-  the routines one at a time in that order would leave.
+1. **With no failures, the devices end up as if the routines had run one at a time in the reported
+   order.** That order is always found, since no command can make the devices disagree on it.
+2. **Undoing a routine never overwrites a later routine's setting.** A working device shows the
+   latest setting of a routine that wasn't undone, or else the one that it was added with.
+3. **No two routines hold one device at the same moment.**
 
-Proved, of repeats:
-- A booked turn is a routine like any other, so what's proved of every home and of the order holds
-  of it.
-- A repeat's turns are booked or skipped in order, each once, with none left out.
-- No turn is booked or skipped over 24 hours before it's due. Once it's that near, the clock doesn't
-  move until it has been, and `submit` and `run` don't leave it for later.
-- The times that are worked out for a turn keep its repeat's steps, start no sooner than it's due,
-  and end by the time the next is. If the repeat is without waits, the steps are back to back. If
-  any such times fit, some are found.
-- A stop cancels just those of its repeat's turns that haven't started, and nothing else cancels a
-  routine. A cancelled turn never starts, and a stopped repeat gets no more.
+These are proved too:
+- Booked times never move, and each step starts at its time unless its routine was undone or
+  cancelled first. A routine is only undone for a device that is down while it has a step on it, and
+  none goes on holding such a device.
+- The planner keeps a routine's steps, and finds the earliest times that fit, which are back to back
+  for a routine without waits. It only refuses one that can't fit before the end of the clock.
+- A repeat's turns are booked or skipped in order, each once, and no more than 24 hours ahead. The
+  clock waits for each. The times that are worked out for a turn lie between its due time and the
+  next, and are found whenever any fit. A stop cancels just the turns that haven't started.
+- Replaying what commands saved gives just the home that they left. A save syncs what it wrote to
+  the journal before it replaces `commit`, and a command syncs a new `commit` before it uses it.
+- A command opens the home's folder at most once, and writes no file by its path.
 
-Proved, of what's saved:
-- Replaying what one or more commands saved gives just the home that they left.
-- That the devices agree is also checked before every save. The check can only fail, with a panic,
-  for a home whose devices already disagreed when it was opened.
-- The files are only written by that checked save. It never replaces `commit` while something that
-  it has written to the journal is still to be synced.
-- A command that reads a new `commit` syncs before it uses it.
-- A command opens the home's folder at most once, and only takes its lock or writes a file through
-  an open folder, never by a path.
+The rest is only tested:
+- Tests check that a command reads your routines, lengths and times as you wrote them, passes on
+  just what you asked for, books the times that the planner found, and prints the right things.
+- A slow model in src/model checks when devices fail and are repaired, what an undo reports, what
+  happens first within one moment, where the clock stops, and which repeats are refused.
+- A simulated machine checks that a home survives kills, power cuts, failing disks and commands that
+  run at once, with the same history as in one unbroken run. Scripts also kill the real program.
+- That machine also checks that damage is noticed and left alone, that a command keeps to its home
+  when a folder or a link is swapped, and that copies made with hard links go their own ways.
+- The proofs are about today's rules, so tests open three homes that earlier releases saved, and
+  check that their past hasn't changed.
+- Tests check that a run keeps to its speed, and that a long past doesn't make each day slower to
+  replay.
 
-Where the proofs stop:
-- They don't show that a command passes on just what you asked for, or acts on the planner's answer.
-  So it's only tested that a routine is booked with the steps, the time and the `without waits` that
-  you wrote, that it or a turn gets the planner's earliest times, that a turn which fits is booked
-  and not skipped, and that `stop` stops the repeat that you named.
-- They don't show that a home survives a kill or a power cut. It's only tested that the journal is
-  written before `commit` counts it, that it gives back what was committed, that the syncs are
-  enough, and that the lock keeps other writers out between the read and the save.
-- They're about replaying with today's rules, so they wouldn't notice a change that gave an old
-  journal a different past. Tests open the saved homes in test/ for that.
-- Apart from the planner's, they're about calls that return, and don't rule out every panic.
-- A change that's read from the journal is checked as it's replayed, and one that doesn't suit the
-  home panics. Accidental damage is caught before that, by the checksum.
+Apart from the planner's, the proofs don't rule out every panic. The program panics rather than save
+a home whose devices disagree, or replay a change that doesn't suit the home. Accidental damage is
+caught before that, by the checksum.
 
-Only tested:
-- Against a slow model, both in memory and through the real command and its saved files: that a
-  device fails and is repaired when it's told to, what an undo reports, what happens first within
-  one moment, where the clock stops, and the history.
-- Against that model, through the real command: that the oldest repeat's turn is booked first, which
-  repeats are refused, and what's reported of turns and stops.
-- That repeats give the same history in one run, in many, and across kills, and when `run` is
-  refused or ends.
-- On a simulated machine: kills, power cuts, failing disks, damaged files and commands that run at
-  once. A script also kills the real program.
-- That a command saves in the home that it read when a folder or a link is swapped, that a save
-  notices damage and leaves it alone, and that copies made with hard links go their own ways.
-- Routines and turns without waits, from the file to what's printed: against the model, and across
-  kills.
-- That a run keeps to its speed, and that a long past doesn't make each day slower to replay.
-  slow/ten_years.sh times the opening of ten years of repeats.
-- Reading routines, line endings, lengths, days and times, that `submit` takes each routine in its
-  file, which routine is listed first when several could be, and all that's printed.
+`stet prove` checks the proofs, and `stet test --scripts` runs the tests. After `stet build`,
+`slow/ten_years.sh tmp/main` times the opening of ten years of repeats.
